@@ -1,0 +1,46 @@
+// What a burr feels, besides its weight, while it's caught on something.
+import ./burr { Burr, Push }
+import ./cloth { Cloth }
+import ./plane { at_most }
+import ./strands { Strand }
+import ./wool { Loop }
+
+// The spines sink into the knit, so a burr rests lower than they reach.
+const resting_height = 26.0
+const contact_stiffness = 5000.0
+const contact_drag = 22.0
+const friction = 0.8
+
+// The nap of the wool soaks up the swinging of a burr that hangs in it.
+const nap_drag = 7.0
+const nap_spin_drag = 3000.0
+
+pub fn pull_on_strand(
+  strand: Strand,
+  burrs: [Burr],
+  loops: [Loop],
+  edit pushes: [Push],
+  edit sleeve: Cloth,
+) {
+  pull = strand.pull()
+  owner = strand.caught.hook.burr
+  pushes[owner].add(pull, strand.tip - burrs[owner].position)
+  match strand.caught.anchor {
+    :wool(index) => sleeve.push(loops[index].spot, -pull)
+    :spine(spine) => pushes[spine.burr].add(-pull, strand.root - burrs[spine.burr].position)
+  }
+}
+
+pub fn rest_on_sleeve(body: Burr, edit push: Push, edit sleeve: Cloth) {
+  push.force -= body.velocity * nap_drag
+  push.torque -= body.spin * nap_spin_drag
+  bearing = sleeve.bearing(body.position) else return
+  if not (0.0 < bearing.height < resting_height) { return }
+
+  pressure = (resting_height - bearing.height) * contact_stiffness
+  arm = bearing.normal * -bearing.height
+  rubbing = body.velocity_at(arm) - sleeve.velocity(bearing.spot)
+  force = bearing.normal * pressure - at_most(rubbing * contact_drag, pressure * friction)
+  push.add(force, arm)
+  sleeve.push(bearing.spot, -force)
+}
