@@ -11,9 +11,9 @@ pub const wrist_x = shoulder_x + column_width * F64(column_count - 1)
 
 const knot_mass = 0.16
 const knot_drag = 1.5
-const along_stiffness = 1500.0
-const across_stiffness = 34.0
-const hanging_stiffness = 24.0
+const along_stiffness = 1300.0
+const across_stiffness = 22.0
+const hanging_stiffness = 14.0
 const sliding_stiffness = 320.0
 const snug_stiffness = 700.0
 

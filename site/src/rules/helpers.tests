@@ -1,4 +1,4 @@
-import ./plane { steps_per_second, vec }
+import ./plane { Vec, step_time, steps_per_second, vec }
 import ./world { World }
 
 // Burrs with even ids grow below the sleeve, and most of those with odd ids above it.
@@ -15,4 +15,36 @@ pub fn after_throw(seed: Int, id: Int, x: F64 = 740.0) -> World {
   scene.throw(id, vec(x, 400.0))
   run(edit scene, 1500ms)
   scene
+}
+
+// The same, after the burr has also been pressed in for a second.
+pub fn after_press(seed: Int, id: Int) -> World {
+  var scene = after_throw(seed, id)
+  start = scene.burrs[id].position
+  scene.grab(id, start)
+  scene.drag(vec(start.x, 400.0))
+  run(edit scene, 1s)
+  scene.drag(start)
+  run(edit scene, 200ms)
+  scene.let_go()
+  run(edit scene, 500ms)
+  scene
+}
+
+pub data Effort { peak_pull: F64 = 0.0, peak_lift: F64 = 0.0, release_steps: List<Int> = [] }
+
+// Drags a burr at a steady velocity until it holds no wool, or for three seconds at most.
+pub fn drag_off(edit scene: World, id: Int, velocity: Vec) -> Effort {
+  start = scene.burrs[id].position
+  scene.grab(id, start)
+  var effort = Effort {}
+  for step in 0..3 * steps_per_second {
+    scene.drag(start + velocity * (F64(step) * step_time))
+    for _ in scene.step() { effort.release_steps.push(step) }
+    effort.peak_pull = max(effort.peak_pull, scene.strands().sum(strand => strand.load))
+    effort.peak_lift = max(effort.peak_lift, scene.sleeve.lift())
+    if scene.catches.loops_held_by(id) == 0 { break }
+  }
+
+  effort
 }

@@ -3,27 +3,36 @@ import random { Rng }
 import ./burr { Burr, reach, spine_count }
 import ./catches { Catch, Catches, Spine }
 import ./cloth { Cloth }
-import ./plane { distance }
+import ./hand { Hand }
+import ./plane { Vec, distance }
 import ./wool { Loop }
 
 // A burr that's any deeper than this isn't on the sleeve's edge, but passing in front of it.
 const deepest = 10.0
 const highest = reach + 26.0
 
-// Hooks slide into loops only on their way into the wool, and the harder the more often.
+// The chance that one hook has in one step. Hooks catch only while they're driven into something,
+// by a press or by the burr's own speed, so a burr that's being peeled takes no fresh hold.
+fn chance_of_catching(body: Burr, holder: Hand?, inward: Vec) -> F64 {
+  match holder {
+    some(fingers) => (fingers.pressure(body, inward) - 0.1) / 35.0
+    none => (body.velocity.dot(inward) - 40.0) / 14_000.0
+  }
+}
+
 pub fn snag_wool(
   edit catches: Catches,
   id: Int,
   body: Burr,
+  holder: Hand?,
   loops: [Loop],
   sleeve: Cloth,
   edit rng: Rng,
 ) {
   bearing = sleeve.bearing(body.position) else return
   if not (deepest < bearing.height < highest) { return }
-  speed = -body.velocity.dot(bearing.normal)
-  is_landing = speed > 0.0 and catches.loops_held_by(id) == 0
-  chance = if is_landing { 1.0 } else { max(speed - 40.0, 0.0) / 6000.0 }
+  is_landing = body.velocity.dot(bearing.normal) < 0.0 and catches.loops_held_by(id) == 0
+  chance = if is_landing { 1.0 } else { chance_of_catching(body, holder, -bearing.normal) }
   if chance <= 0.0 { return }
 
   for index in 0..spine_count {

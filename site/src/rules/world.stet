@@ -2,14 +2,17 @@
 import random { Rng }
 import ./burr { Burr, Push }
 import ./catches { Catches }
-import ./cloth { Cloth }
+import ./cloth { Cloth, Side }
 import ./forces
 import ./grip
-import ./plane { Vec, vec }
+import ./hand { Hand }
+import ./plane { Vec, at_most, distance, vec }
 import ./snagging
 import ./stalks { Stalk }
 import ./strands { Strand }
 import ./wool { Loop }
+
+const fastest_throw = 1500.0
 
 // A burr's id is its place in `burrs`, and in `stalks` too.
 pub type World {
@@ -18,6 +21,7 @@ pub type World {
   pub readonly burrs: List<Burr>,
   pub readonly stalks: List<Stalk>,
   pub readonly catches: Catches,
+  pub readonly hand: Hand? = none,
   rng: Rng,
 }
 
@@ -35,6 +39,38 @@ pub fn World.new(seed: Int) -> World {
 }
 
 pub fn World.is_picked(self, id: Int) -> Bool { @stalks[id] is :bare }
+
+// The hand, if it's holding this burr.
+pub fn World.holder(self, id: Int) -> Hand? {
+  if @hand?.burr == id { @hand } else { none }
+}
+
+// The side of the sleeve that a burr is stuck to, by its own hooks or through its clump.
+pub fn World.footing(self, id: Int) -> Side? {
+  for member in @catches.clump_of(id) {
+    for caught in @catches.all {
+      if caught.hook.burr == member and caught.anchor is :wool(index) {
+        return @loops[index].spot.side
+      }
+    }
+  }
+
+  none
+}
+
+// The nearest burr whose center is within this distance.
+pub fn World.burr_near(self, point: Vec, radius: F64) -> Int? {
+  var nearest: Int? = none, shortest = radius
+  for id, body in @burrs {
+    gap = distance(body.position, point)
+    if gap < shortest {
+      nearest = id
+      shortest = gap
+    }
+  }
+
+  nearest
+}
 
 // There's one strand for each catch, and no others.
 pub fn World.strands(self) -> List<Strand> {
@@ -54,9 +90,26 @@ pub fn World.throw(edit self, id: Int, target: Vec) {
   body.spin = 12.0 * @rng.float() - 6.0
 }
 
+// Takes hold of a burr at this point, and picks it if it's still on its stalk.
+pub fn World.grab(edit self, id: Int, point: Vec) {
+  @stalks[id] = :bare
+  @hand = Hand(id, @burrs[id], point)
+}
+
+pub fn World.drag(edit self, point: Vec) {
+  if edit @hand is some(fingers) { fingers.aim(point) }
+}
+
+pub fn World.let_go(edit self) {
+  fingers = @hand.take() else return
+  edit body = @burrs[fingers.burr]
+  body.velocity = at_most(body.velocity, fastest_throw)
+}
+
 // Moves everything on by one step, and returns the strands whose hooks let go.
 pub fn World.step(edit self) -> List<Strand> {
   @regrow()
+  @move_hand()
   @snag()
   slipped = @release_overloaded()
   @tease_loops(slipped)
@@ -68,7 +121,7 @@ pub fn World.step(edit self) -> List<Strand> {
 fn World.regrow(edit self) {
   for id in 0..@burrs.size {
     @stalks[id] = @stalks[id].grown()
-    if @burrs[id].is_lost() {
+    if @burrs[id].is_lost() and @holder(id) is none {
       @catches.release(@catches.all.filter(caught => caught.involves(id)))
       @burrs[id] = Burr { position: stalks.places[id], angle: @burrs[id].angle }
       @stalks[id] = :bearing(0.0)
@@ -76,10 +129,16 @@ fn World.regrow(edit self) {
   }
 }
 
+fn World.move_hand(edit self) {
+  id = @hand?.burr else return
+  footing = @footing(id)
+  if edit @hand is some(fingers) { fingers.follow(@burrs[id], footing) }
+}
+
 fn World.snag(edit self) {
   for id in 0..@burrs.size {
     if not @is_picked(id) { continue }
-    snagging.snag_wool(edit @catches, id, @burrs[id], @loops, @sleeve, edit @rng)
+    snagging.snag_wool(edit @catches, id, @burrs[id], @holder(id), @loops, @sleeve, edit @rng)
   }
 }
 
@@ -98,6 +157,7 @@ fn World.tease_loops(edit self, slipped: [Strand]) {
 // Returns the push on each burr, and pushes the sleeve back.
 fn World.gather_pushes(edit self) -> List<Push> {
   var pushes = List.filled(@burrs.size, Push {})
+  if @hand is some(fingers) { pushes[fingers.burr] = fingers.push(@burrs[fingers.burr]) }
   for strand in @strands() {
     forces.pull_on_strand(strand, @burrs, @loops, edit pushes, edit @sleeve)
   }
