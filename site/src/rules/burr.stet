@@ -36,6 +36,13 @@ pub fn Burr.shank(self, index: Int) -> Vec {
 
 pub fn Burr.tip(self, index: Int) -> Vec { @position + @shank(index) }
 
+// The spine that points most nearly at this point, give or take one.
+pub fn Burr.spine_toward(self, point: Vec) -> Int {
+  offset = point - @position
+  turns = (offset.y.atan2(offset.x) - @angle) / tau
+  (turns * F64(spine_count)).round().to_int_clamped().floor_mod(spine_count)
+}
+
 // The place on a spine where another burr's hook takes hold.
 pub fn Burr.waist(self, index: Int) -> Vec { @position + @shank(index) * 0.62 }
 

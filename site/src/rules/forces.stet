@@ -15,6 +15,9 @@ const friction = 0.8
 const nap_drag = 7.0
 const nap_spin_drag = 3000.0
 
+const meshed_distance = 51.0
+const mesh_spin_drag = 12_000.0
+
 pub fn pull_on_strand(
   strand: Strand,
   burrs: [Burr],
@@ -43,4 +46,20 @@ pub fn rest_on_sleeve(body: Burr, edit push: Push, edit sleeve: Cloth) {
   force = bearing.normal * pressure - at_most(rubbing * contact_drag, pressure * friction)
   push.add(force, arm)
   sleeve.push(bearing.spot, -force)
+}
+
+// Two burrs' spines mesh only so far, and rub on each other while they do.
+pub fn jostle(a: Int, b: Int, burrs: [Burr], edit pushes: [Push]) {
+  gap = burrs[b].position - burrs[a].position
+  if gap.length() >= 2.0 * burr.reach { return }
+  arm = gap / 2.0
+  pressure = (meshed_distance - gap.length()).clamp(0.0, 12.0) * contact_stiffness
+  rubbing = burrs[a].velocity_at(arm) - burrs[b].velocity_at(-arm)
+  force = gap.normalize_or_zero() * pressure + rubbing * contact_drag
+  pushes[a].add(-force, arm)
+  pushes[b].add(force, -arm)
+
+  twist = (burrs[a].spin - burrs[b].spin) * mesh_spin_drag
+  pushes[a].torque -= twist
+  pushes[b].torque += twist
 }

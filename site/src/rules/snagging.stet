@@ -5,11 +5,15 @@ import ./catches { Catch, Catches, Spine }
 import ./cloth { Cloth }
 import ./hand { Hand }
 import ./plane { Vec, distance }
+import ./strands
 import ./wool { Loop }
 
 // A burr that's any deeper than this isn't on the sleeve's edge, but passing in front of it.
 const deepest = 10.0
 const highest = reach + 26.0
+
+// Likewise, of two burrs that are closer than this, one is passing in front of the other.
+const closest = 42.0
 
 // The chance that one hook has in one step. Hooks catch only while they're driven into something,
 // by a press or by the burr's own speed, so a burr that's being peeled takes no fresh hold.
@@ -42,6 +46,33 @@ pub fn snag_wool(
     near = wool.loop_near(under_tip.spot, edit rng)
     if distance(tip, loops[near].root(sleeve)) < loops[near].length() {
       _ = catches.add(Catch { hook: Spine { burr: id, index }, anchor: :wool(near) })
+    }
+  }
+}
+
+// Lets the hooks of one burr catch on the spines of another.
+pub fn snag_burr(
+  edit catches: Catches,
+  id: Int,
+  other: Int,
+  burrs: [Burr],
+  holder: Hand?,
+  edit rng: Rng,
+) {
+  gap = burrs[other].position - burrs[id].position
+  if not (closest < gap.length() < 2.0 * reach) { return }
+  inward = gap.normalize_or_zero()
+  approach = Burr { ..burrs[id], velocity: burrs[id].velocity - burrs[other].velocity }
+  links = catches.all.count(caught => caught.involves(id) and caught.involves(other))
+  is_landing = approach.velocity.dot(inward) > 0.0 and links < 3
+  chance = if is_landing { 1.0 } else { chance_of_catching(approach, holder, inward) }
+  if chance <= 0.0 { return }
+
+  for index in 0..spine_count {
+    if not rng.chance(chance) { continue }
+    spine = Spine { burr: other, index: burrs[other].spine_toward(burrs[id].tip(index)) }
+    if distance(burrs[id].tip(index), burrs[other].waist(spine.index)) < strands.tangle_slack {
+      _ = catches.add(Catch { hook: Spine { burr: id, index }, anchor: :spine(spine) })
     }
   }
 }

@@ -45,6 +45,10 @@ pub fn World.holder(self, id: Int) -> Hand? {
   if @hand?.burr == id { @hand } else { none }
 }
 
+pub fn World.is_free(self, id: Int) -> Bool {
+  @is_picked(id) and @holder(id) is none and not @catches.holds(id)
+}
+
 // The side of the sleeve that a burr is stuck to, by its own hooks or through its clump.
 pub fn World.footing(self, id: Int) -> Side? {
   for member in @catches.clump_of(id) {
@@ -139,6 +143,10 @@ fn World.snag(edit self) {
   for id in 0..@burrs.size {
     if not @is_picked(id) { continue }
     snagging.snag_wool(edit @catches, id, @burrs[id], @holder(id), @loops, @sleeve, edit @rng)
+    for other in 0..@burrs.size {
+      if other == id or not @is_picked(other) { continue }
+      snagging.snag_burr(edit @catches, id, other, @burrs, @holder(id), edit @rng)
+    }
   }
 }
 
@@ -166,11 +174,20 @@ fn World.gather_pushes(edit self) -> List<Push> {
     if @catches.loops_held_by(id) > 0 { forces.rest_on_sleeve(body, edit pushes[id], edit @sleeve) }
   }
 
+  bound = List.filled_by(@burrs.size, id => id).filter(id => @is_picked(id) and not @is_free(id))
+  for i, id in bound {
+    for other in bound[..i] { forces.jostle(id, other, @burrs, edit pushes) }
+  }
+
   pushes
 }
 
 fn World.move_burrs(edit self, pushes: [Push]) {
   for id in 0..@burrs.size {
-    if @is_picked(id) { @burrs[id] = @burrs[id].moved(pushes[id]) }
+    if @is_free(id) {
+      @burrs[id] = @burrs[id].moved(Push {})
+    } else if @is_picked(id) {
+      @burrs[id] = @burrs[id].moved(pushes[id])
+    }
   }
 }
