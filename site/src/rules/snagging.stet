@@ -33,6 +33,8 @@ pub fn snag_wool(
   sleeve: Cloth,
   edit rng: Rng,
 ) {
+  claim every caught in old catches.all { catches.all.has(caught) }
+
   bearing = sleeve.bearing(body.position) else return
   if not (deepest < bearing.height < highest) { return }
   is_landing = body.velocity.dot(bearing.normal) < 0.0 and catches.loops_held_by(id) == 0
@@ -59,6 +61,8 @@ pub fn snag_burr(
   holder: Hand?,
   edit rng: Rng,
 ) {
+  claim every caught in old catches.all { catches.all.has(caught) }
+
   gap = burrs[other].position - burrs[id].position
   if not (closest < gap.length() < 2.0 * reach) { return }
   inward = gap.normalize_or_zero()

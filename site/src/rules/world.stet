@@ -112,6 +112,20 @@ pub fn World.let_go(edit self) {
 
 // Moves everything on by one step, and returns the strands whose hooks let go.
 pub fn World.step(edit self) -> List<Strand> {
+  // A burr with no catches left, and no hand on it, feels nothing but its weight.
+  claim every id in 0..@burrs.size {
+    if @is_picked(id) and @hand?.burr != id and not @catches.holds(id) {
+      identical(@burrs[id], (old @burrs[id]).moved(Push {}))
+    }
+  }
+
+  // No catch just vanishes. Either its hook lets go, or its burr has fallen out of the world.
+  claim every caught in old @catches.all {
+    @catches.all.has(caught)
+      or result.any(strand => strand.caught == caught and not strand.holds())
+      or any id in 0..@burrs.size { caught.involves(id) and (old @burrs[id]).is_lost() }
+  }
+
   @regrow()
   @move_hand()
   @snag()
@@ -123,6 +137,16 @@ pub fn World.step(edit self) -> List<Strand> {
 }
 
 fn World.regrow(edit self) {
+  claim @burrs.size == old @burrs.size
+  claim every id in 0..@burrs.size {
+    if @is_picked(id) { identical(@burrs[id], old @burrs[id]) }
+  }
+
+  claim every caught in old @catches.all {
+    @catches.all.has(caught)
+      or any id in 0..@burrs.size { caught.involves(id) and (old @burrs[id]).is_lost() }
+  }
+
   for id in 0..@burrs.size {
     @stalks[id] = @stalks[id].grown()
     if @burrs[id].is_lost() and @holder(id) is none {
@@ -140,6 +164,9 @@ fn World.move_hand(edit self) {
 }
 
 fn World.snag(edit self) {
+  claim identical(self, World { ..old self, catches: @catches, rng: @rng })
+  claim every caught in old @catches.all { @catches.all.has(caught) }
+
   for id in 0..@burrs.size {
     if not @is_picked(id) { continue }
     snagging.snag_wool(edit @catches, id, @burrs[id], @holder(id), @loops, @sleeve, edit @rng)
@@ -151,6 +178,12 @@ fn World.snag(edit self) {
 }
 
 fn World.release_overloaded(edit self) -> List<Strand> {
+  // Each hook stays or goes by its own load and angle, whatever the others do.
+  claim every caught in old @catches.all {
+    own = strands.measure(caught, @burrs, @loops, @sleeve)
+    @catches.all.has(caught) == grip.holds(own.load, own.angle)
+  }
+
   slipped = @strands().filter(strand => not strand.holds())
   @catches.release(slipped.map(strand => strand.caught))
   slipped
@@ -164,6 +197,8 @@ fn World.tease_loops(edit self, slipped: [Strand]) {
 
 // Returns the push on each burr, and pushes the sleeve back.
 fn World.gather_pushes(edit self) -> List<Push> {
+  claim identical(self, World { ..old self, sleeve: @sleeve })
+
   var pushes = List.filled(@burrs.size, Push {})
   if @hand is some(fingers) { pushes[fingers.burr] = fingers.push(@burrs[fingers.burr]) }
   for strand in @strands() {
@@ -183,6 +218,11 @@ fn World.gather_pushes(edit self) -> List<Push> {
 }
 
 fn World.move_burrs(edit self, pushes: [Push]) {
+  claim identical(self, World { ..old self, burrs: @burrs }) and @burrs.size == old @burrs.size
+  claim every id in 0..@burrs.size {
+    if @is_free(id) { identical(@burrs[id], (old @burrs[id]).moved(Push {})) }
+  }
+
   for id in 0..@burrs.size {
     if @is_free(id) {
       @burrs[id] = @burrs[id].moved(Push {})
