@@ -6,3 +6,10 @@ test "a blue sleeve crosses the stage" with test_tabs {
   wool = tab.color_at(css("#stage"), 500.0, 390.0)
   expect wool.b > wool.g > wool.r
 }
+
+test "burrs grow in the hedge" with test_tabs {
+  tab = open_tab("/")
+  wait(50ms)
+  husk = tab.color_at(css("#stage"), 615.0, 634.0)
+  expect husk.r > husk.g > husk.b
+}

@@ -3,6 +3,8 @@ import browser
 import ../rules/camera { Camera, framing }
 import ../rules/plane { Vec, vec }
 import ../rules/world { World }
+import ./burrs
+import ./hedge
 import ./knit { Swatch }
 import ./mitten
 import ./brushes { Pen, look_through, sheet }
@@ -12,6 +14,7 @@ pub type Easel {
   pub readonly camera: Camera,
   backdrop: HTMLCanvasElement,
   swatch: Swatch,
+  burr_picture: HTMLCanvasElement,
 }
 
 // The size that a canvas should have, to be sharp on this screen.
@@ -23,9 +26,7 @@ pub fn pixel_size(canvas: HTMLCanvasElement) -> Vec {
 pub fn for_stage(canvas: HTMLCanvasElement) -> Easel {
   camera = framing(pixel_size(canvas))
   backdrop = sheet(camera.size)
-  backdrop.fill_style = "#16251a"
-  backdrop.fill_rect(0, 0, camera.size.x, camera.size.y)
-  look_through(backdrop, camera)
+  hedge.paint_hedge(backdrop, camera)
   mitten.paint_mitten(backdrop)
   set_up(canvas, camera, backdrop)
 }
@@ -34,7 +35,13 @@ fn set_up(canvas: HTMLCanvasElement, camera: Camera, backdrop: Pen) -> Easel {
   canvas.width = camera.size.x
   canvas.height = camera.size.y
   pen = canvas.get_context("2d") else panic("this canvas is only used in 2D")
-  Easel { pen, camera, backdrop: backdrop.canvas, swatch: Swatch(camera.scale) }
+  Easel {
+    pen,
+    camera,
+    backdrop: backdrop.canvas,
+    swatch: Swatch(camera.scale),
+    burr_picture: burrs.burr_picture(camera.scale),
+  }
 }
 
 pub fn Easel.fits(self) -> Bool { @camera.size == pixel_size(@pen.canvas) }
@@ -44,4 +51,5 @@ pub fn Easel.paint(self, scene: World) {
   @pen.draw_image(@backdrop, 0, 0)
   look_through(@pen, @camera)
   knit.paint_sleeve(@pen, @camera, scene.sleeve, @swatch)
+  burrs.paint_burrs(@pen, @camera, scene, @burr_picture)
 }

@@ -17,7 +17,7 @@ table Yarn | hue: F64 | saturation: F64 | lightness: F64 {
   blue     | 208.0    | 42.0            | 47.0
   heather  | 205.0    | 38.0            | 52.0
   navy     | 214.0    | 44.0            | 29.0
-  cream    | 42.0     | 48.0            | 86.0
+  cream    | 36.0     | 52.0            | 86.0
   rust     | 14.0     | 64.0            | 52.0
 }
 
@@ -55,6 +55,7 @@ pub fn Swatch.new(scale: F64) -> Swatch {
       center = (vec(F64(Int(yarn)), F64(row)) + 0.5) * cell
       pen.set_transform(cell / overlap, 0, 0, cell / overlap, center.x, center.y)
       for leg in [1.0, -1.0] { paint_leg(pen, leg, yarn, light_on(row), edit rng) }
+      paint_stray_hairs(pen, yarn, light_on(row), edit rng)
     }
   }
 
@@ -67,7 +68,7 @@ fn light_on(row: Int) -> F64 {
 }
 
 fn Yarn.color(self, light: F64, opacity: F64 = 1.0) -> Text {
-  "hsl({@hue} {@saturation * min(light, 1.0)}% {min(@lightness * light, 96.0)}% / {opacity})"
+  "hsl({@hue} {@saturation * min(light * light, 1.0)}% {min(@lightness * light, 96.0)}% / {opacity})"
 }
 
 // Paints one half of a stitch's V, in units of a stitch. `leg` is 1 or -1.
@@ -81,6 +82,13 @@ fn paint_leg(pen: Pen, leg: F64, yarn: Yarn, light: F64, edit rng: Rng) {
     twist = vec(0.14 + 0.16 * rng.float(), leg * (0.1 - 0.3 * rng.float()))
     color = yarn.color(light * (0.75 + 0.6 * rng.float()), opacity: 0.6)
     curve(pen, middle - twist, middle + vec(0.0, 0.1 * leg), middle + twist, color, 0.028)
+  }
+}
+
+fn paint_stray_hairs(pen: Pen, yarn: Yarn, light: F64, edit rng: Rng) {
+  for _ in 0..7 {
+    points = List.filled_by(3, _ => (vec(rng.float(), rng.float()) - 0.5) * 2.0)
+    curve(pen, points[0], points[1], points[2], yarn.color(light * 1.4, opacity: 0.4), 0.024)
   }
 }
 
