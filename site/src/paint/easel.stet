@@ -2,8 +2,9 @@
 import browser
 import ../rules/camera { Camera, framing }
 import ../rules/plane { Vec, vec }
-import ../rules/world { World }
+import ../rules/play { Play }
 import ./burrs
+import ./fibers
 import ./hedge
 import ./knit { Swatch }
 import ./mitten
@@ -46,10 +47,13 @@ fn set_up(canvas: HTMLCanvasElement, camera: Camera, backdrop: Pen) -> Easel {
 
 pub fn Easel.fits(self) -> Bool { @camera.size == pixel_size(@pen.canvas) }
 
-pub fn Easel.paint(self, scene: World) {
+pub fn Easel.paint(self, sitting: Play) {
+  scene = sitting.scene
   @pen.reset_transform()
   @pen.draw_image(@backdrop, 0, 0)
   look_through(@pen, @camera)
   knit.paint_sleeve(@pen, @camera, scene.sleeve, @swatch)
+  fibers.paint_nap(@pen, @camera, scene)
   burrs.paint_burrs(@pen, @camera, scene, @burr_picture)
+  fibers.paint_catches(@pen, @camera, scene, sitting.chosen)
 }

@@ -43,6 +43,13 @@ fn yarn_at(column: Int, row: Int) -> Yarn {
   }
 }
 
+const nap_colors = Yarn.all.map(yarn => yarn.color(1.25, opacity: 0.8))
+
+// The color of the loose fibers at this place on the sleeve's edge.
+pub fn nap_color(spot: cloth.Spot) -> Str {
+  nap_colors[Int(yarn_at(spot.column.to_int_clamped(0, column_count), 1))]
+}
+
 // `cell` is the side of one stitch's square, in pixels.
 pub type Swatch { image: HTMLCanvasElement, cell: F64 }
 

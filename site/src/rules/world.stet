@@ -84,9 +84,9 @@ pub fn World.strands(self) -> List<Strand> {
   @catches.all.map(caught => strands.measure(caught, @burrs, @loops, @sleeve))
 }
 
-// Throws a burr from its stalk, on an arc that passes through the target.
+// Throws a burr that nothing is holding, on an arc that passes through the target.
 pub fn World.throw(edit self, id: Int, target: Vec) {
-  if @is_picked(id) { return }
+  if @catches.holds(id) or @holder(id) is not none { return }
   flight_time = 0.36
   @stalks[id] = :bare
   edit body = @burrs[id]

@@ -1,0 +1,44 @@
+// The page's state, and all the ways to change it.
+import ./rules/burr
+import ./rules/camera { Camera, framing }
+import ./rules/plane { Vec, vec }
+import ./rules/play { Play }
+
+// However small the stage is, a burr can be taken from this many pixels away.
+const fingertip_radius = 28.0
+
+pub var sitting = Play(1)
+pub var is_over_burr = false
+
+pub fn advance(seconds: F64) { @sitting.advance(seconds) }
+
+fn camera_of(event: PointerEvent) -> Camera { framing(vec(event.width, event.height)) }
+
+fn point_of(event: PointerEvent) -> Vec { camera_of(event).to_world(vec(event.x, event.y)) }
+
+fn grab_radius(event: PointerEvent) -> F64 {
+  max(burr.reach + 6.0, fingertip_radius / camera_of(event).scale)
+}
+
+pub fn pointer_down(event: PointerEvent) {
+  if event.button == 0 {
+    @sitting.pointer_down(event.id, point_of(event), grab_radius(event))
+  }
+}
+
+pub fn pointer_move(event: PointerEvent) {
+  @sitting.pointer_move(event.id, point_of(event))
+  @is_over_burr = @sitting.scene.burr_near(point_of(event), grab_radius(event)) is not none
+}
+
+pub fn pointer_up(event: PointerEvent) { @sitting.pointer_up(event.id) }
+
+pub fn interrupt() { @sitting.interrupt() }
+
+// A button that's let go in another window is never reported.
+task let_go_on_blur {
+  loop {
+    await Window.wait_for(["blur"])
+    interrupt()
+  }
+}

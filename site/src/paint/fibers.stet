@@ -1,0 +1,72 @@
+// The loops of wool: lying in the nap, left standing, or stretched from a hook.
+import browser
+import ../rules/camera { Camera }
+import ../rules/plane { Vec, distance, quarter_turn }
+import ../rules/strands { Strand }
+import ../rules/wool { Loop }
+import ../rules/world { World }
+import ./brushes { Pen, add_curve, curve, disc, stroke }
+import ./knit
+
+const bead_color = "#ff4f79"
+
+// Fibers are finer than a pixel until they're magnified.
+fn fiber_width(camera: Camera) -> F64 { max(0.36, 0.6 / camera.scale) }
+
+pub fn paint_nap(pen: Pen, camera: Camera, scene: World) {
+  var is_caught = List.filled(scene.loops.size, false)
+  for caught in scene.catches.all {
+    if caught.anchor is :wool(index) { is_caught[index] = true }
+  }
+
+  for index, fiber in scene.loops {
+    root = fiber.root(scene.sleeve)
+    if is_caught[index] or not camera.sees(root, fiber.length()) { continue }
+    trace_loop(pen, fiber, root, scene.sleeve.normal(fiber.spot))
+    color = if fiber.is_standing() { "#e9f3fb" } else { knit.nap_color(fiber.spot) }
+    stroke(pen, color, fiber_width(camera))
+  }
+}
+
+// A loop lies low and round until it's pulled, and then stands tall and narrow.
+fn trace_loop(pen: Pen, fiber: Loop, root: Vec, normal: Vec) {
+  raised = fiber.fuzz.sqrt()
+  up = (normal + quarter_turn(normal) * (fiber.lean * (1.5 - 1.2 * raised))).normalize_or_zero()
+  crown = root + up * (fiber.length() * (1.0 + raised / 3.0))
+  aside = quarter_turn(up)
+  (from, to) = (root - aside, root + aside)
+  (left, right) = (crown - aside * (7.5 - 2.0 * raised), crown + aside * (7.5 - 2.0 * raised))
+  pen.begin_path()
+  pen.move_to(from.x, from.y)
+  pen.bezier_curve_to(left.x, left.y, right.x, right.y, to.x, to.y)
+}
+
+// Every catch is drawn. Those of the chosen burr, which the page counts, also get a bead.
+pub fn paint_catches(pen: Pen, camera: Camera, scene: World, chosen: Int) {
+  all = scene.strands()
+  for strand in all {
+    match strand.caught.anchor {
+      :wool(index) => paint_stretched_loop(pen, camera, strand, scene.loops[index])
+      :spine(_) => curve(pen, strand.root, strand.root, strand.tip, "#ffe9b0", 0.7)
+    }
+  }
+
+  for strand in all {
+    if strand.caught.involves(chosen) {
+      disc(pen, strand.tip, max(0.85, 1.5 / camera.scale), bead_color)
+    }
+  }
+}
+
+// The loop's two legs bow apart while it's slack, and it goes from blue to white as it strains.
+fn paint_stretched_loop(pen: Pen, camera: Camera, strand: Strand, fiber: Loop) {
+  aside = quarter_turn((strand.tip - strand.root).normalize_or_zero())
+  bow = min(max(fiber.length() - distance(strand.tip, strand.root), 0.0) * 0.9, 7.0) + 0.5
+  middle = strand.root.mix(strand.tip, 0.6)
+  pen.begin_path()
+  for leg in [aside, -aside] {
+    add_curve(pen, strand.root + leg * 1.3, middle + leg * bow, strand.tip + leg * 0.3)
+  }
+
+  stroke(pen, "hsl(200 90% {74.0 + 26.0 * strand.strain()}%)", fiber_width(camera) * 1.2)
+}

@@ -1,0 +1,68 @@
+// A sitting with the sleeve: the world, and what the player is doing to it.
+import ./cloth { wrist_x }
+import ./plane { Vec, distance, step_time, vec }
+import ./world { World }
+
+// A pointer that strays no further than this has tapped, and not dragged.
+const tap_radius = 8.0
+
+// A tap on a burr that was still on its stalk throws it.
+type Drag { pointer: Int, start: Vec, would_throw: Bool }
+
+// Only one thing has the hand at a time.
+type Control = idle | dragging(Drag)
+
+pub type Play {
+  pub readonly scene: World,
+  // The burr that was last thrown or touched.
+  pub readonly chosen: Int,
+  control: Control = :idle,
+  unspent_time: F64 = 0.0,
+}
+
+// Three burrs are already in the air, so that there's something to pull from the start.
+pub fn Play.new(seed: Int) -> Play {
+  var scene = World(seed)
+  for (id, x) in [(12, 620.0), (6, 900.0), (3, 650.0)] { scene.throw(id, on_the_arm(x)) }
+  Play { scene, chosen: 3 }
+}
+
+fn on_the_arm(x: F64) -> Vec { vec(min(x, wrist_x - 110.0), 405.0) }
+
+pub fn Play.advance(edit self, seconds: F64) {
+  @unspent_time += seconds
+  while @unspent_time >= step_time {
+    @unspent_time -= step_time
+    _ = @scene.step()
+  }
+}
+
+// `radius` is how far from a burr's center the pointer may be and still take it.
+pub fn Play.pointer_down(edit self, pointer: Int, point: Vec, radius: F64) {
+  if @control is :dragging(drag) and drag.pointer != pointer { return }
+  @interrupt()
+  id = @scene.burr_near(point, radius) else return
+  @control = :dragging(Drag { pointer, start: point, would_throw: not @scene.is_picked(id) })
+  @chosen = id
+  @scene.grab(id, point)
+}
+
+pub fn Play.pointer_move(edit self, pointer: Int, point: Vec) {
+  if edit @control is :dragging(drag) and drag.pointer == pointer {
+    if distance(point, drag.start) > tap_radius { drag.would_throw = false }
+    @scene.drag(point)
+  }
+}
+
+pub fn Play.pointer_up(edit self, pointer: Int) {
+  :dragging(drag) = @control else return
+  if drag.pointer != pointer { return }
+  @interrupt()
+  if drag.would_throw { @scene.throw(@chosen, on_the_arm(drag.start.x)) }
+}
+
+// Ends whatever the hand is doing, and leaves the burr where it is.
+pub fn Play.interrupt(edit self) {
+  @control = :idle
+  @scene.let_go()
+}

@@ -1,0 +1,56 @@
+import ./stalks
+
+const mouse = 1
+const stray_finger = 2
+
+fn settled() -> Play {
+  var play = Play(1)
+  play.advance(1.5)
+  play
+}
+
+fn take_from_stalk(edit play: Play, id: Int) { play.pointer_down(mouse, stalks.places[id], 40.0) }
+
+test "the three opening burrs all stick" {
+  var play = Play(each(0..10))
+  play.advance(1.5)
+  expect [3, 6, 12].map(id => play.scene.footing(id)) == [some(cloth.Side.top), :bottom, :bottom]
+}
+
+test "the frame rate makes no difference" {
+  var smooth = Play(1), jerky = Play(1)
+  for _ in 0..143 { smooth.advance(1.0 / 128.0) }
+  jerky.advance(143.0 / 128.0)
+  expect smooth.scene.burrs == jerky.scene.burrs
+}
+
+test "a tap throws any burr in the hedge onto the sleeve" {
+  var play = settled()
+  id = each(0, 1, 2, 4, 5, 7, 8, 9, 10, 11, 13)
+  take_from_stalk(edit play, id)
+  play.advance(0.1)
+  play.pointer_up(mouse)
+  play.advance(1.0)
+  expect play.chosen == id and play.scene.footing(id) is not none
+}
+
+test "a burr that's dropped, or whose drag is interrupted, falls and isn't thrown" {
+  var play = settled()
+  take_from_stalk(edit play, 0)
+  if each(true, false) { play.interrupt() } else { play.pointer_move(mouse, vec(740.0, 634.0)) }
+  play.advance(0.5)
+  play.pointer_up(mouse)
+  play.advance(0.2)
+  expect play.scene.is_free(0) and play.scene.burrs[0].velocity.y > 200.0
+}
+
+test "a second finger can't take, move or drop what the first is holding" {
+  var play = settled()
+  take_from_stalk(edit play, 0)
+  play.pointer_down(stray_finger, stalks.places[1], 40.0)
+  play.pointer_move(stray_finger, vec(100.0, 100.0))
+  play.pointer_up(stray_finger)
+  play.advance(0.5)
+  expect play.scene.hand?.burr == 0 and not play.scene.is_picked(1)
+  expect distance(play.scene.burrs[0].position, stalks.places[0]) < 1.0
+}
