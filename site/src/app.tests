@@ -1,28 +1,81 @@
-import test_tabs { css, open_tab, wait }
+import test_tabs { BrowserTab, TestColor, css, open_blank_tab, wait }
+import ./rules/camera { framing }
+import ./rules/plane { Vec, distance, vec }
+import ./rules/stalks
 
-test "a blue sleeve crosses the stage" with test_tabs {
-  tab = open_tab("/")
-  wait(50ms)
-  wool = tab.color_at(css("#stage"), 500.0, 390.0)
-  expect wool.b > wool.g > wool.r
-}
+with test_tabs
 
-test "burrs grow in the hedge" with test_tabs {
-  tab = open_tab("/")
-  wait(50ms)
-  husk = tab.color_at(css("#stage"), 615.0, 634.0)
-  expect husk.r > husk.g > husk.b
-}
-
-test "a burr that's dragged to the sleeve stays there" with test_tabs {
-  tab = open_tab("/")
+// The page, once its three opening burrs have landed.
+fn open_page() -> BrowserTab {
+  tab = open_blank_tab()
+  tab.visit("/")
   tab.set_frame_rate(10)
-  tab.point_at(css("#stage"), 705.0, 672.0)
+  wait(1500ms)
+  tab
+}
+
+// This is roughly where the opening burr that's chosen comes to rest.
+const top_burr = vec(648.0, 282.0)
+
+fn on_stage(tab: BrowserTab, point: Vec) -> Vec {
+  box = tab.bounding_box(css("#stage"))
+  framing(vec(box.width, box.height)).to_pixel(point)
+}
+
+fn point_at(tab: BrowserTab, point: Vec) {
+  pixel = on_stage(tab, point)
+  tab.point_at(css("#stage"), pixel.x, pixel.y)
+}
+
+// Leaves the pointer's button down.
+fn drag(tab: BrowserTab, from: Vec, by: Vec) {
+  point_at(tab, from)
   tab.pointer_down()
-  tab.point_at(css("#stage"), 705.0, 480.0)
-  wait(1s)
+  point_at(tab, from + by)
+  wait(1500ms)
+}
+
+fn color_of(tab: BrowserTab, point: Vec) -> TestColor {
+  pixel = on_stage(tab, point)
+  tab.color_at(css("#stage"), pixel.x, pixel.y)
+}
+
+fn shows_burr(tab: BrowserTab, point: Vec) -> Bool {
+  [vec(-9.0, 0.0), vec(9.0, 0.0), vec(0.0, -9.0)].all(offset => {
+    color = color_of(tab, point + offset)
+    color.r > color.g > color.b and color.r > 50
+  })
+}
+
+fn figure(tab: BrowserTab, id: Str) -> Int {
+  tab.texts(css("#{id}"))[0].to_int() else panic("a figure is a whole number")
+}
+
+test "the page opens on a blue sleeve with three burrs on it" {
+  tab = open_page()
+  wool = color_of(tab, vec(520.0, 390.0))
+  expect wool.b > wool.g > wool.r
+  expect shows_burr(tab, top_burr) and shows_burr(tab, stalks.places[0])
+  expect figure(tab, "stuck") == 3
+}
+
+test "a burr that's dragged to the sleeve leaves its stalk and stays there" {
+  tab = open_page()
+  drag(tab, stalks.places[4], vec(0.0, -190.0))
   tab.pointer_up()
   wait(1s)
-  husk = tab.color_at(css("#stage"), 705.0, 520.0)
-  expect husk.r > husk.g > husk.b
+  expect shows_burr(tab, vec(790.0, 522.0)) and not shows_burr(tab, stalks.places[4])
+  expect figure(tab, "stuck") == 4
+}
+
+test "pressing adds catches, and pulling the burr off leaves those loops standing" {
+  tab = open_page()
+  thrown = figure(tab, "catches")
+  drag(tab, top_burr, vec(0.0, 50.0))
+  pressed = figure(tab, "catches")
+  expect pressed > thrown > 0
+  point_at(tab, top_burr - vec(0.0, 220.0))
+  wait(2s)
+  expect figure(tab, "catches") == 0 and figure(tab, "stuck") == 2
+  expect figure(tab, "standing") >= pressed
 }

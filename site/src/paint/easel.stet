@@ -3,23 +3,24 @@ import browser
 import ../rules/camera { Camera, framing }
 import ../rules/plane { Vec, vec }
 import ../rules/play { Play }
-import ./burrs
+import ./brushes { Pen, look_through, sheet }
+import ./burrs { burr_picture }
 import ./fibers
 import ./hedge
 import ./knit { Swatch }
+import ./marks
 import ./mitten
-import ./brushes { Pen, look_through, sheet }
 
 pub type Easel {
   pen: Pen,
-  pub readonly camera: Camera,
+  size: Vec,
   backdrop: HTMLCanvasElement,
   swatch: Swatch,
-  burr_picture: HTMLCanvasElement,
+  burr: HTMLCanvasElement,
 }
 
 // The size that a canvas should have, to be sharp on this screen.
-pub fn pixel_size(canvas: HTMLCanvasElement) -> Vec {
+fn pixel_size(canvas: HTMLCanvasElement) -> Vec {
   size = vec(F64(canvas.client_width), F64(canvas.client_height))
   (size * min(window.device_pixel_ratio, 2.0)).map(side => max(side.round(), 1.0))
 }
@@ -29,31 +30,51 @@ pub fn for_stage(canvas: HTMLCanvasElement) -> Easel {
   backdrop = sheet(camera.size)
   hedge.paint_hedge(backdrop, camera)
   mitten.paint_mitten(backdrop)
-  set_up(canvas, camera, backdrop)
+  set_up(canvas, backdrop, camera.scale)
 }
 
-fn set_up(canvas: HTMLCanvasElement, camera: Camera, backdrop: Pen) -> Easel {
-  canvas.width = camera.size.x
-  canvas.height = camera.size.y
+pub fn for_lens(canvas: HTMLCanvasElement) -> Easel {
+  size = pixel_size(canvas)
+  backdrop = sheet(size)
+  hedge.paint_haze(backdrop, size)
+  set_up(canvas, backdrop, size.x / 90.0)
+}
+
+fn set_up(canvas: HTMLCanvasElement, backdrop: Pen, scale: F64) -> Easel {
+  size = pixel_size(canvas)
+  canvas.width = size.x
+  canvas.height = size.y
   pen = canvas.get_context("2d") else panic("this canvas is only used in 2D")
-  Easel {
-    pen,
-    camera,
-    backdrop: backdrop.canvas,
-    swatch: Swatch(camera.scale),
-    burr_picture: burrs.burr_picture(camera.scale),
-  }
+  Easel { pen, size, backdrop: backdrop.canvas, swatch: Swatch(scale), burr: burr_picture(scale) }
 }
 
-pub fn Easel.fits(self) -> Bool { @camera.size == pixel_size(@pen.canvas) }
+pub fn Easel.fits(self) -> Bool { @size == pixel_size(@pen.canvas) }
 
-pub fn Easel.paint(self, sitting: Play) {
-  scene = sitting.scene
+pub fn Easel.paint_stage(self, sitting: Play) {
+  camera = framing(@size)
+  @clear(camera)
+  @paint_scene(camera, sitting)
+  marks.paint_lens_ring(@pen, sitting.lens)
+  marks.paint_fingers(@pen, sitting.scene)
+}
+
+pub fn Easel.paint_lens(self, sitting: Play) {
+  camera = sitting.lens.camera(@size)
+  @clear(camera)
+  mitten.paint_mitten(@pen)
+  @paint_scene(camera, sitting)
+}
+
+fn Easel.clear(self, camera: Camera) {
   @pen.reset_transform()
   @pen.draw_image(@backdrop, 0, 0)
-  look_through(@pen, @camera)
-  knit.paint_sleeve(@pen, @camera, scene.sleeve, @swatch)
-  fibers.paint_nap(@pen, @camera, scene)
-  burrs.paint_burrs(@pen, @camera, scene, @burr_picture)
-  fibers.paint_catches(@pen, @camera, scene, sitting.chosen)
+  look_through(@pen, camera)
+}
+
+fn Easel.paint_scene(self, camera: Camera, sitting: Play) {
+  knit.paint_sleeve(@pen, camera, sitting.scene.sleeve, @swatch)
+  fibers.paint_nap(@pen, camera, sitting.scene)
+  burrs.paint_burrs(@pen, camera, sitting.scene, @burr)
+  fibers.paint_strands(@pen, camera, sitting.scene)
+  fibers.paint_beads(@pen, camera, sitting.held_strands())
 }

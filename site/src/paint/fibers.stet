@@ -41,20 +41,19 @@ fn trace_loop(pen: Pen, fiber: Loop, root: Vec, normal: Vec) {
   pen.bezier_curve_to(left.x, left.y, right.x, right.y, to.x, to.y)
 }
 
-// Every catch is drawn. Those of the chosen burr, which the page counts, also get a bead.
-pub fn paint_catches(pen: Pen, camera: Camera, scene: World, chosen: Int) {
-  all = scene.strands()
-  for strand in all {
+pub fn paint_strands(pen: Pen, camera: Camera, scene: World) {
+  for strand in scene.strands() {
     match strand.caught.anchor {
       :wool(index) => paint_stretched_loop(pen, camera, strand, scene.loops[index])
       :spine(_) => curve(pen, strand.root, strand.root, strand.tip, "#ffe9b0", 0.7)
     }
   }
+}
 
-  for strand in all {
-    if strand.caught.involves(chosen) {
-      disc(pen, strand.tip, max(0.85, 1.5 / camera.scale), bead_color)
-    }
+// A bead marks each catch that the page counts.
+pub fn paint_beads(pen: Pen, camera: Camera, counted: [Strand]) {
+  for strand in counted {
+    disc(pen, strand.tip, max(0.85, 1.5 / camera.scale), bead_color)
   }
 }
 

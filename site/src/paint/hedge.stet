@@ -22,6 +22,13 @@ pub fn paint_hedge(pen: Pen, camera: Camera) {
   for place in stalks.places { paint_stalk(pen, place, edit rng) }
 }
 
+// Through the lens, the hedge is only a haze.
+pub fn paint_haze(pen: Pen, size: Vec) {
+  pen.fill_style = "#101c14"
+  pen.fill_rect(0, 0, size.x, size.y)
+  glow(pen, vec(size.x * 0.85, 0.0), size.x, "96 112 48", 0.6)
+}
+
 // The layer is painted small and stretched, so it's soft even in a browser that has no filters.
 fn out_of_focus(pen: Pen, camera: Camera, blur: F64, paint: fn(Pen)) {
   shrink = max(blur * camera.scale, 1.0)

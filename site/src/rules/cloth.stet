@@ -43,7 +43,7 @@ fn resting_edge(side: Side) -> List<Knot> {
 }
 
 // The sleeve tapers toward the wrist, in soft folds, and is gathered in at the cuff.
-fn resting_place(side: Side, column: F64) -> Vec {
+pub fn resting_place(side: Side, column: F64) -> Vec {
   x = shoulder_x + column * column_width
   gathered = ((column - F64(cuff_column - 6)) / 7.0).clamp(0.0, 1.0)
   fullness = 1.0 - gathered * gathered * (3.0 - 2.0 * gathered)

@@ -27,6 +27,7 @@ pub type Hand {
   pub readonly burr: Int,
   pub readonly position: Vec,
   angle: F64,
+  first_angle: F64,
   target: Vec,
   offset: Vec,
 }
@@ -36,10 +37,14 @@ pub fn Hand.new(id: Int, body: Burr, target: Vec) -> Hand {
     burr: id,
     position: body.position,
     angle: body.angle,
+    first_angle: body.angle,
     target,
     offset: body.position - target,
   }
 }
+
+// How far the burr has turned since it was taken, in radians.
+pub fn Hand.turn(self, body: Burr) -> F64 { body.angle - @first_angle }
 
 pub fn Hand.aim(edit self, target: Vec) { @target = target }
 

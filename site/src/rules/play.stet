@@ -1,6 +1,8 @@
 // A sitting with the sleeve: the world, and what the player is doing to it.
 import ./cloth { wrist_x }
+import ./lens { Lens }
 import ./plane { Vec, distance, step_time, vec }
+import ./strands { Strand }
 import ./world { World }
 
 // A pointer that strays no further than this has tapped, and not dragged.
@@ -10,12 +12,13 @@ const tap_radius = 8.0
 type Drag { pointer: Int, start: Vec, would_throw: Bool }
 
 // Only one thing has the hand at a time.
-type Control = idle | dragging(Drag)
+type Control = idle | dragging(Drag) | looking(pointer: Int)
 
 pub type Play {
   pub readonly scene: World,
   // The burr that was last thrown or touched.
   pub readonly chosen: Int,
+  pub readonly lens: Lens,
   control: Control = :idle,
   unspent_time: F64 = 0.0,
 }
@@ -24,7 +27,7 @@ pub type Play {
 pub fn Play.new(seed: Int) -> Play {
   var scene = World(seed)
   for (id, x) in [(12, 620.0), (6, 900.0), (3, 650.0)] { scene.throw(id, on_the_arm(x)) }
-  Play { scene, chosen: 3 }
+  Play { scene, chosen: 3, lens: Lens(vec(650.0, 300.0)) }
 }
 
 fn on_the_arm(x: F64) -> Vec { vec(min(x, wrist_x - 110.0), 405.0) }
@@ -33,7 +36,40 @@ pub fn Play.advance(edit self, seconds: F64) {
   @unspent_time += seconds
   while @unspent_time >= step_time {
     @unspent_time -= step_time
-    _ = @scene.step()
+    @step()
+  }
+
+  @lens.glide(@held_strands(), seconds)
+}
+
+fn Play.step(edit self) {
+  slipped = @scene.step().filter(strand => strand.caught.involves(@chosen))
+  for strand in slipped {
+    :wool(index) = strand.caught.anchor else continue
+    spot = @scene.loops[index].spot
+    @lens.note_fuzz(cloth.resting_place(spot.side, spot.column) + vec(0.0, 8.0 * spot.side.outward))
+  }
+}
+
+// The chosen burr's catches, which are drawn with a bead each.
+pub fn Play.held_strands(self) -> List<Strand> {
+  claim result.map(strand => strand.caught)
+    == @scene.catches.all.filter(caught => caught.involves(@chosen))
+
+  @scene.strands().filter(strand => strand.caught.involves(@chosen))
+}
+
+pub data Tally { catches: Int, stuck: Int, standing: Int }
+
+pub fn Play.tally(self) -> Tally {
+  // The count on the page is the number of beads, and also the number of catches that the burr has.
+  claim result.catches == @held_strands().size
+  claim result.catches == @scene.catches.all.count(caught => caught.involves(@chosen))
+
+  Tally {
+    catches: @held_strands().size,
+    stuck: @scene.stuck_burrs().size,
+    standing: @scene.loops.count(fiber => fiber.is_standing()),
   }
 }
 
@@ -41,13 +77,24 @@ pub fn Play.advance(edit self, seconds: F64) {
 pub fn Play.pointer_down(edit self, pointer: Int, point: Vec, radius: F64) {
   if @control is :dragging(drag) and drag.pointer != pointer { return }
   @interrupt()
-  id = @scene.burr_near(point, radius) else return
+  id = @scene.burr_near(point, radius) else {
+    @control = :looking(pointer)
+    @lens.move_to(point)
+    return
+  }
+
   @control = :dragging(Drag { pointer, start: point, would_throw: not @scene.is_picked(id) })
-  @chosen = id
+  @choose(id)
   @scene.grab(id, point)
 }
 
+fn Play.choose(edit self, id: Int) {
+  @chosen = id
+  @lens.follow_burr()
+}
+
 pub fn Play.pointer_move(edit self, pointer: Int, point: Vec) {
+  if @control == :looking(pointer) { @lens.move_to(point) }
   if edit @control is :dragging(drag) and drag.pointer == pointer {
     if distance(point, drag.start) > tap_radius { drag.would_throw = false }
     @scene.drag(point)
@@ -55,6 +102,7 @@ pub fn Play.pointer_move(edit self, pointer: Int, point: Vec) {
 }
 
 pub fn Play.pointer_up(edit self, pointer: Int) {
+  if @control == :looking(pointer) { @control = :idle }
   :dragging(drag) = @control else return
   if drag.pointer != pointer { return }
   @interrupt()

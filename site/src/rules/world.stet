@@ -38,6 +38,8 @@ pub fn World.new(seed: Int) -> World {
   }
 }
 
+pub fn World.ids(self) -> List<Int> { List.filled_by(@burrs.size, id => id) }
+
 pub fn World.is_picked(self, id: Int) -> Bool { @stalks[id] is :bare }
 
 // The hand, if it's holding this burr.
@@ -61,6 +63,8 @@ pub fn World.footing(self, id: Int) -> Side? {
 
   none
 }
+
+pub fn World.stuck_burrs(self) -> List<Int> { @ids().filter(id => @footing(id) is not none) }
 
 // The nearest burr whose center is within this distance.
 pub fn World.burr_near(self, point: Vec, radius: F64) -> Int? {
@@ -209,7 +213,7 @@ fn World.gather_pushes(edit self) -> List<Push> {
     if @catches.loops_held_by(id) > 0 { forces.rest_on_sleeve(body, edit pushes[id], edit @sleeve) }
   }
 
-  bound = List.filled_by(@burrs.size, id => id).filter(id => @is_picked(id) and not @is_free(id))
+  bound = @ids().filter(id => @is_picked(id) and not @is_free(id))
   for i, id in bound {
     for other in bound[..i] { forces.jostle(id, other, @burrs, edit pushes) }
   }

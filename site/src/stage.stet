@@ -1,0 +1,54 @@
+// The two canvases. The stage's frames also drive the simulation.
+import browser
+import ./game
+import ./paint/easel
+
+// A hidden tab gets no frames, so the time between two of them has to be limited.
+const longest_frame_ms = 125.0
+
+fn animate_stage(canvas: HTMLCanvasElement) {
+  var stand = easel.for_stage(canvas)
+  var last_frame = await Window.next_frame()
+  loop {
+    if not stand.fits() { stand = easel.for_stage(canvas) }
+    stand.paint_stage(game.sitting)
+    now = await Window.next_frame()
+    game.advance(min(now - last_frame, longest_frame_ms) / 1000.0)
+    last_frame = now
+  }
+}
+
+fn animate_lens(canvas: HTMLCanvasElement) {
+  var stand = easel.for_lens(canvas)
+  loop {
+    _ = await Window.next_frame()
+    if not stand.fits() { stand = easel.for_lens(canvas) }
+    stand.paint_lens(game.sitting)
+  }
+}
+
+pub view Stage() {
+  <canvas
+    id="stage"
+    role="img"
+    aria-label="A woolly sleeve in a hedge full of burrs"
+    class.over-burr={game.is_over_burr}
+    class.holding={game.sitting.scene.hand is not none}
+    on.mount={await animate_stage(element)}
+    on.pointerdown={game.pointer_down(event)}
+    on.pointermove={game.pointer_move(event)}
+    on.pointerup={game.pointer_up(event)}
+    on.pointercancel={game.interrupt()}
+  ></canvas>
+}
+
+pub view Magnifier() {
+  <div class="magnifier">
+    <canvas
+      id="lens"
+      role="img"
+      aria-label="A magnified view of the hooks and the wool"
+      on.mount={await animate_lens(element)}
+    ></canvas>
+  </div>
+}
