@@ -41,6 +41,24 @@ h1 em { display: block; font-size: 0.45em; font-weight: 400; letter-spacing: 0; 
 #stage.over-burr { cursor: grab }
 #stage.holding { cursor: grabbing }
 
+/* The controls */
+
+footer { grid-area: controls; display: grid; gap: 0.7rem; padding: 0.9rem 1.5rem 1rem; border-top: 1px solid #2b3a26 }
+
+.controls, .moves, .options { display: flex; flex-wrap: wrap; gap: 0.4rem }
+.controls { justify-content: space-between }
+.options { gap: 0 }
+
+.moves button { border-color: #4b5534; background: #222f1e; color: var(--cream) }
+.moves button:enabled:hover { border-color: var(--gold) }
+.moves kbd { min-width: 0; padding: 0; border: 0; background: none; box-shadow: none; color: var(--gold) }
+.options button { color: #c3c0a4 }
+.options button[aria-pressed="true"] { background: #343a20; color: var(--gold) }
+
+@media (hover: none) {
+  .moves kbd { display: none }
+}
+
 /* The field notes */
 
 aside {

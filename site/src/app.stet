@@ -1,10 +1,12 @@
+import ./controls { Controls }
 import ./panel { Panel }
 import ./stage { Stage }
 
 view Page() {
-  <main class="dark">
+  <main class="dark" on.keydown={controls.press_key(event)}>
     <h1>"Burrs " <em>"from the hedge"</em></h1>
     <Stage/>
+    <footer><Controls/></footer>
     <Panel/>
   </main>
 }

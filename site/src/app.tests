@@ -79,3 +79,42 @@ test "pressing adds catches, and pulling the burr off leaves those loops standin
   expect figure(tab, "catches") == 0 and figure(tab, "stuck") == 2
   expect figure(tab, "standing") >= pressed
 }
+
+test "the buttons and the keys clear the sleeve, and then there's nothing to pull" {
+  tab = open_page()
+  tab.click("Pull straight")
+  wait(3s)
+  expect figure(tab, "stuck") == 2 and not shows_burr(tab, top_burr)
+  for key in ["r", "s"] {
+    tab.press(key)
+    wait(3s)
+  }
+
+  expect figure(tab, "stuck") == 0
+  expect ["Press", "Pull straight", "Roll off"].all(label => tab.is_disabled(label))
+  tab.press("t")
+  wait(1s)
+  expect figure(tab, "stuck") == 1 and tab.is_enabled("Press")
+}
+
+test "slow motion draws a pull out" {
+  tab = open_page()
+  tab.click("Slow motion")
+  tab.click("Pull straight")
+  wait(3s)
+  expect figure(tab, "stuck") == 3
+  tab.click("Slow motion")
+  wait(2s)
+  expect figure(tab, "stuck") == 2
+}
+
+test "starting over in the middle of a pull gives a fresh sleeve" {
+  tab = open_page()
+  tab.click("Pull straight")
+  wait(1200ms)
+  expect figure(tab, "standing") > 0
+  tab.click("Start over")
+  expect figure(tab, "standing") == 0 and figure(tab, "stuck") == 0
+  wait(3s)
+  expect figure(tab, "stuck") == 3
+}

@@ -1,16 +1,32 @@
 // The page's state, and all the ways to change it.
 import ./rules/burr
 import ./rules/camera { Camera, framing }
+import ./rules/gesture { Move }
 import ./rules/plane { Vec, vec }
 import ./rules/play { Play }
 
 // However small the stage is, a burr can be taken from this many pixels away.
 const fingertip_radius = 28.0
 
+const slow_motion_rate = 0.25
+
 pub var sitting = Play(1)
 pub var is_over_burr = false
+pub var is_slow = false
 
-pub fn advance(seconds: F64) { @sitting.advance(seconds) }
+pub live tally = @sitting.tally()
+
+pub fn advance(seconds: F64) {
+  @sitting.advance(if @is_slow { seconds * slow_motion_rate } else { seconds })
+}
+
+pub fn toggle_slow_motion() { @is_slow = not @is_slow }
+
+pub fn start_over() { @sitting = Play(Random.below(1_000_000)) }
+
+pub fn throw_next() { @sitting.throw_next() }
+
+pub fn perform(move: Move) { @sitting.perform(move) }
 
 fn camera_of(event: PointerEvent) -> Camera { framing(vec(event.width, event.height)) }
 

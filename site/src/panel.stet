@@ -10,14 +10,14 @@ pub view Panel() {
 }
 
 view Tally() {
-  live tally = game.sitting.tally()
+  tally = game.tally
 
   <dl class="tally">
     <div>
       <dt><span class="bead"></span>"Catches on this burr"</dt>
-      <dd id="catches">"{@tally.catches}"</dd>
+      <dd id="catches">"{tally.catches}"</dd>
     </div>
-    <div><dt>"Burrs on the sleeve"</dt><dd id="stuck">"{@tally.stuck}"</dd></div>
-    <div><dt>"Loops left standing"</dt><dd id="standing">"{@tally.standing}"</dd></div>
+    <div><dt>"Burrs on the sleeve"</dt><dd id="stuck">"{tally.stuck}"</dd></div>
+    <div><dt>"Loops left standing"</dt><dd id="standing">"{tally.standing}"</dd></div>
   </dl>
 }

@@ -1,5 +1,7 @@
 // A sitting with the sleeve: the world, and what the player is doing to it.
+import random { Rng }
 import ./cloth { wrist_x }
+import ./gesture { Gesture, Move }
 import ./lens { Lens }
 import ./plane { Vec, distance, step_time, vec }
 import ./strands { Strand }
@@ -12,7 +14,7 @@ const tap_radius = 8.0
 type Drag { pointer: Int, start: Vec, would_throw: Bool }
 
 // Only one thing has the hand at a time.
-type Control = idle | dragging(Drag) | looking(pointer: Int)
+type Control = idle | dragging(Drag) | looking(pointer: Int) | performing(Gesture)
 
 pub type Play {
   pub readonly scene: World,
@@ -21,13 +23,14 @@ pub type Play {
   pub readonly lens: Lens,
   control: Control = :idle,
   unspent_time: F64 = 0.0,
+  rng: Rng,
 }
 
 // Three burrs are already in the air, so that there's something to pull from the start.
 pub fn Play.new(seed: Int) -> Play {
   var scene = World(seed)
   for (id, x) in [(12, 620.0), (6, 900.0), (3, 650.0)] { scene.throw(id, on_the_arm(x)) }
-  Play { scene, chosen: 3, lens: Lens(vec(650.0, 300.0)) }
+  Play { scene, chosen: 3, lens: Lens(vec(650.0, 300.0)), rng: random.stream(seed, 1) }
 }
 
 fn on_the_arm(x: F64) -> Vec { vec(min(x, wrist_x - 110.0), 405.0) }
@@ -43,11 +46,20 @@ pub fn Play.advance(edit self, seconds: F64) {
 }
 
 fn Play.step(edit self) {
+  @steer_gesture()
   slipped = @scene.step().filter(strand => strand.caught.involves(@chosen))
   for strand in slipped {
     :wool(index) = strand.caught.anchor else continue
     spot = @scene.loops[index].spot
     @lens.note_fuzz(cloth.resting_place(spot.side, spot.column) + vec(0.0, 8.0 * spot.side.outward))
+  }
+}
+
+fn Play.steer_gesture(edit self) {
+  if edit @control is :performing(motion) {
+    motion.step(@scene.footing(@chosen) is not none)
+    @scene.drag(motion.target)
+    if motion.is_over() { @interrupt() }
   }
 }
 
@@ -107,6 +119,35 @@ pub fn Play.pointer_up(edit self, pointer: Int) {
   if drag.pointer != pointer { return }
   @interrupt()
   if drag.would_throw { @scene.throw(@chosen, on_the_arm(drag.start.x)) }
+}
+
+pub fn Play.can_throw(self) -> Bool { @scene.ids().any(id => not @scene.is_picked(id)) }
+
+// Throws any burr from the hedge at the part of the sleeve that every screen shows.
+pub fn Play.throw_next(edit self) {
+  if @control is :dragging(_) { return }
+  id = @rng.choice(@scene.ids().filter(id => not @scene.is_picked(id))) else return
+  @interrupt()
+  @choose(id)
+  @scene.throw(id, on_the_arm(630.0 + 320.0 * @rng.float()))
+}
+
+// Makes a move with the chosen burr or, if that's not on the sleeve, with one that is.
+pub fn Play.perform(edit self, move: Move) {
+  if @control is :dragging(_) { return }
+  stuck = @scene.stuck_burrs()
+  id = if stuck.has(@chosen) { @chosen } else { stuck.first() else return }
+  side = @scene.footing(id) else panic("a stuck burr has a footing")
+  start = @scene.burrs[id].position
+  @interrupt()
+  @choose(id)
+  @scene.grab(id, start)
+  @control = :performing(Gesture(move, start, side, @way_to_roll(start)))
+}
+
+// A burr is rolled to the right, unless it would run into another there.
+fn Play.way_to_roll(self, start: Vec) -> F64 {
+  if @scene.burr_near(start + vec(80.0, 0.0), 70.0) is none { 1.0 } else { -1.0 }
 }
 
 // Ends whatever the hand is doing, and leaves the burr where it is.

@@ -1,0 +1,49 @@
+import ./play { Play }
+
+fn after(seed: Int, moves: [Move]) -> Play {
+  var sitting = Play(seed)
+  sitting.advance(1.5)
+  for move in moves {
+    sitting.perform(move)
+    sitting.advance(5.0)
+  }
+
+  sitting
+}
+
+test "a press leaves the burr on the sleeve with more catches" {
+  seed = each(0..4)
+  pressed = after(seed, [:press])
+  expect pressed.tally().catches > after(seed, []).tally().catches
+  expect pressed.scene.hand is none and pressed.tally().stuck == 3
+}
+
+test "a pull or a roll takes off the chosen burr, and then moves on to the others" {
+  (seed, move) = (each(0..3), each(Move.pull, Move.roll))
+  expect after(seed, [move]).scene.stuck_burrs() == [6, 12]
+  cleared = after(seed, [move, move, move, move])
+  expect cleared.tally().stuck == 0 and cleared.scene.hand is none
+}
+
+test "the pointer takes over from a move, but a move doesn't take over from the pointer" {
+  var sitting = after(1, [])
+  sitting.perform(:pull)
+  sitting.advance(0.1)
+  sitting.pointer_down(1, sitting.scene.burrs[6].position, 40.0)
+  sitting.perform(:pull)
+  sitting.throw_next()
+  sitting.advance(3.0)
+  expect sitting.chosen == 6 and sitting.scene.hand?.burr == 6
+  expect sitting.scene.stuck_burrs() == [3, 6, 12]
+}
+
+test "throwing again and again strips the hedge" {
+  var sitting = after(1, [])
+  for _ in 0..11 {
+    expect sitting.can_throw()
+    sitting.throw_next()
+  }
+
+  expect not sitting.can_throw()
+  sitting.throw_next()
+}
