@@ -103,7 +103,32 @@ aside {
 
 .bead { display: inline-block; width: 0.6em; height: 0.6em; margin-right: 0.35em; border-radius: 50%; background: #ff4f79 }
 
+.strain { margin: 0 }
+.strain figcaption { display: flex; justify-content: space-between; align-items: baseline; gap: 0.5rem; margin: 0 0 0.3rem }
+.strain strong, .removals dt { font: italic 600 1.05rem / 1.3 var(--font-heading); color: var(--ink) }
+.strain small { color: var(--faded-ink) }
+.strain svg { display: block; width: 100%; overflow: visible }
+.strain text { font-size: 10.5px; fill: var(--faded-ink) }
+.strain .grid { stroke: var(--rule) }
+.strain .load { fill: rgb(63 116 163 / 0.25); stroke: #35648f; stroke-width: 1.3; stroke-linejoin: round }
+.strain .release { stroke: #c22a52; stroke-width: 1.4 }
+.tick { display: inline-block; width: 2px; height: 0.8em; margin-right: 0.4em; background: #c22a52 }
+
+.removals { display: grid; grid-template-columns: 1fr 1fr; gap: 0.6rem; margin: 0 }
+.removals div { display: block; min-height: 7.2rem; padding: 0.6rem 0.75rem; border: 1px solid var(--rule); border-radius: 0.5rem; background: #f9f2e2 }
+.removals dd { margin: 0; font-size: 0.8rem; line-height: 1.4; color: var(--faded-ink) }
+.removals .peak { font: 600 1.7rem / 1.3 var(--font-heading); font-variant-numeric: lining-nums; color: #35648f }
+
 @media (max-width: 860px) and (orientation: portrait) {
   main { grid-template: "stage" min(112vw, 56dvh) "controls" auto "panel" 1fr / minmax(0, 1fr); height: auto; min-height: 100dvh }
-  aside { grid-template-columns: 1fr 1fr }
+  h1 { margin: 0.6rem 0.8rem }
+  footer { padding: 0.7rem 0.8rem 0.4rem }
+  .moves, .options, .controls button { flex: auto }
+  .controls button { padding-inline: 0.5rem }
+  aside { grid-template-columns: 1fr 1fr; align-items: center; align-content: start; padding: 1rem }
+  .tally { grid-template-columns: 1fr; text-align: left }
+  .tally div { flex-direction: row-reverse; align-items: center; gap: 0.5rem; padding: 0.45rem 0 }
+  .tally div + div { border-top: 1px solid var(--rule); border-left: 0 }
+  .tally dd { flex: none; min-width: 1.2em; text-align: right }
+  .strain, .removals { grid-column: 1 / -1 }
 }

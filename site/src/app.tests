@@ -118,3 +118,24 @@ test "starting over in the middle of a pull gives a fresh sleeve" {
   wait(3s)
   expect figure(tab, "stuck") == 3
 }
+
+test "the notes compare a straight pull with a rolling peel" {
+  tab = open_page()
+  untried: List<Text> = ["Take a burr off this way to see what it costs."]
+  expect tab.texts(css("#last-straight dd")) == untried and tab.count(css(".release")) == 0
+  hooks = figure(tab, "catches")
+  drag(tab, top_burr, vec(0.0, -200.0))
+  pull = tab.texts(css("#last-straight dd"))
+  expect pull[1] == "freed {hooks} hooks"
+  expect 0 < tab.count(css(".release")) <= hooks
+  expect tab.texts(css("#last-rolled dd")) == untried
+
+  tab.pointer_up()
+  drag(tab, vec(548.0, 553.0), vec(130.0, 10.0))
+  peel = tab.texts(css("#last-rolled dd"))
+  expect tab.texts(css("#last-straight dd")) == pull
+  expect number_in(pull[0]) > 2.0 * number_in(peel[0]) > 0.0
+  expect number_in(pull[2]) > 2.0 * number_in(peel[2])
+}
+
+fn number_in(text: Str) -> F64 { text.words().list().filter_map(word => word.to_float())[0] }

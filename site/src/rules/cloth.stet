@@ -98,14 +98,9 @@ pub fn Cloth.bearing(self, point: Vec) -> Bearing? {
   Bearing { spot, normal, height: (point - edge).dot(normal) }
 }
 
-// The furthest that any of the cloth has been drawn away from the arm.
-pub fn Cloth.lift(self) -> F64 {
-  var furthest = 0.0
-  for side in Side.all {
-    for knot in @edges[Int(side)] { furthest = max(furthest, knot.shift.y * side.outward) }
-  }
-
-  furthest
+// How far the cloth has been drawn away from the arm here.
+pub fn Cloth.lift(self, spot: Spot) -> F64 {
+  (@place(spot).y - resting_place(spot.side, spot.column).y) * spot.side.outward
 }
 
 // Applies a force for the length of the next step.

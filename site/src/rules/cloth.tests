@@ -16,7 +16,7 @@ fn rise(cloth: Cloth, side: Side, column: Int) -> F64 {
 
 test "a pull raises a tent, and draws the underside up after it" {
   cloth = loaded(vec(0.0, -40000.0))
-  expect cloth.lift().is_near(rise(cloth, :top, 40), 1e-9)
+  expect cloth.lift(middle).is_near(rise(cloth, :top, 40), 1e-9)
   expect rise(cloth, :top, 40) > 60.0 > rise(cloth, :top, 45) > rise(cloth, :top, 50) > 5.0
   expect rise(cloth, :bottom, 40) > 5.0
 }

@@ -1,3 +1,4 @@
+import ./cloth { Cloth, Side, Spot }
 import ./plane { Vec, step_time, steps_per_second, vec }
 import ./world { World }
 
@@ -31,6 +32,17 @@ pub fn after_press(seed: Int, id: Int) -> World {
   scene
 }
 
+pub fn greatest_lift(sleeve: Cloth) -> F64 {
+  var greatest = 0.0
+  for side in Side.all {
+    for column in 0..cloth.column_count {
+      greatest = max(greatest, sleeve.lift(Spot { side, column: F64(column) }))
+    }
+  }
+
+  greatest
+}
+
 pub data Effort { peak_pull: F64 = 0.0, peak_lift: F64 = 0.0, release_steps: List<Int> = [] }
 
 // Drags a burr at a steady velocity until it holds no wool, or for three seconds at most.
@@ -42,7 +54,7 @@ pub fn drag_off(edit scene: World, id: Int, velocity: Vec) -> Effort {
     scene.drag(start + velocity * (F64(step) * step_time))
     for _ in scene.step() { effort.release_steps.push(step) }
     effort.peak_pull = max(effort.peak_pull, scene.strands().sum(strand => strand.load))
-    effort.peak_lift = max(effort.peak_lift, scene.sleeve.lift())
+    effort.peak_lift = max(effort.peak_lift, greatest_lift(scene.sleeve))
     if scene.catches.loops_held_by(id) == 0 { break }
   }
 

@@ -3,6 +3,7 @@ import random { Rng }
 import ./cloth { wrist_x }
 import ./gesture { Gesture, Move }
 import ./lens { Lens }
+import ./notebook { Notebook }
 import ./plane { Vec, distance, step_time, vec }
 import ./strands { Strand }
 import ./world { World }
@@ -21,6 +22,7 @@ pub type Play {
   // The burr that was last thrown or touched.
   pub readonly chosen: Int,
   pub readonly lens: Lens,
+  pub readonly notes: Notebook = Notebook(),
   control: Control = :idle,
   unspent_time: F64 = 0.0,
   rng: Rng,
@@ -47,8 +49,9 @@ pub fn Play.advance(edit self, seconds: F64) {
 
 fn Play.step(edit self) {
   @steer_gesture()
-  slipped = @scene.step().filter(strand => strand.caught.involves(@chosen))
-  for strand in slipped {
+  slipped = @scene.step()
+  @notes.observe(@scene, slipped)
+  for strand in slipped.filter(it => it.caught.involves(@chosen)) {
     :wool(index) = strand.caught.anchor else continue
     spot = @scene.loops[index].spot
     @lens.note_fuzz(cloth.resting_place(spot.side, spot.column) + vec(0.0, 8.0 * spot.side.outward))

@@ -1,0 +1,114 @@
+// Measurements of what it takes to get a burr off. They only watch the world, and never change it.
+import ./strands { Strand }
+import ./world { World }
+
+// These make a burr about 2 cm across, and give it about the grip of a real one.
+const load_per_newton = 25_000.0
+const units_per_millimeter = 3.0
+
+// The trace has the last four seconds of work, at 30 samples a second.
+pub const trace_length = 120
+const steps_per_sample = 16
+
+// A burr that has turned this far since its last fresh catch, in radians, was rolled off.
+const rolling_turn = 0.6
+
+pub table Style | title: Str {
+  straight      | "Straight pull"
+  rolled        | "Rolling peel"
+}
+
+pub data Removal { newtons: F64 = 0.0, millimeters: F64 = 0.0, hooks: Int = 0 }
+
+// The greatest strain on the wool in a short time, and how many hooks let go in it.
+pub data Sample { newtons: F64 = 0.0, releases: Int = 0 }
+
+// How the clump that's in the hand is holding on to the wool.
+type Hold { releases: Int, loops: Int = 0, newtons: F64 = 0.0, millimeters: F64 = 0.0 }
+
+// The work on one burr since it last caught a loop.
+type Attempt { burr: Int, first_angle: F64, loops: Int, so_far: Removal = Removal {} }
+
+pub type Notebook {
+  pub readonly trace: List<Sample> = [],
+  pub readonly latest: Map<Style, Removal> = Map(),
+  attempt: Attempt? = none,
+  steps_traced: Int = 0,
+}
+
+pub fn Notebook.new() -> Notebook { Notebook {} }
+
+// Call this after each step of the world, with the strands that slipped in it.
+pub fn Notebook.observe(edit self, scene: World, slipped: [Strand]) {
+  id = scene.hand?.burr else {
+    @attempt = none
+    return
+  }
+
+  hold = hold_of(scene, id, slipped)
+  fresh = Attempt { burr: id, first_angle: scene.burrs[id].angle, loops: hold.loops }
+  var attempt = @attempt else fresh
+  if attempt.burr != id or hold.loops > attempt.loops { attempt = fresh }
+  if attempt.loops == 0 { return }
+
+  @extend_trace(Sample { newtons: hold.newtons, releases: hold.releases })
+  attempt.update(hold)
+  @attempt = attempt
+
+  // A burr that's torn from its clump holds no wool either, but hasn't come off any.
+  if hold.loops == 0 and hold.releases > 0 { @finish(attempt, scene.burrs[id].angle) }
+}
+
+fn hold_of(scene: World, id: Int, slipped: [Strand]) -> Hold {
+  clump = scene.catches.clump_of(id)
+  releases = slipped.count(it => it.caught.is_in_wool() and clump.has(it.caught.hook.burr))
+  var hold = Hold { releases }
+  for strand in scene.strands() {
+    :wool(index) = strand.caught.anchor else continue
+    if not clump.has(strand.caught.hook.burr) { continue }
+    hold.loops += 1
+    hold.newtons += strand.load / load_per_newton
+    lift = scene.sleeve.lift(scene.loops[index].spot)
+    hold.millimeters = max(hold.millimeters, lift / units_per_millimeter)
+  }
+
+  hold
+}
+
+fn Attempt.update(edit self, hold: Hold) {
+  @so_far = Removal {
+    newtons: max(@so_far.newtons, hold.newtons),
+    millimeters: max(@so_far.millimeters, hold.millimeters),
+    hooks: @so_far.hooks + hold.releases,
+  }
+
+  @loops = hold.loops
+}
+
+fn Notebook.extend_trace(edit self, reading: Sample) {
+  if @steps_traced % steps_per_sample == 0 { @add_sample() }
+  @steps_traced += 1
+  edit sample = @trace[@trace.size - 1]
+  sample.newtons = max(sample.newtons, reading.newtons)
+  sample.releases += reading.releases
+}
+
+fn Notebook.add_sample(edit self) {
+  @trace.push(Sample {})
+  if @trace.size > trace_length { _ = @trace.remove(0) }
+}
+
+fn Notebook.finish(edit self, attempt: Attempt, angle: F64) {
+  // A flat stretch of the trace sets this removal apart from the next.
+  for _ in 0..4 { @add_sample() }
+
+  // A burr that only brushed the nap on its way past isn't worth a note.
+  if attempt.so_far.hooks < 2 { return }
+  style = if (angle - attempt.first_angle).abs() > rolling_turn {
+    Style.rolled
+  } else {
+    Style.straight
+  }
+
+  @latest[style] = attempt.so_far
+}
