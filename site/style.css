@@ -43,7 +43,15 @@ h1 em { display: block; font-size: 0.45em; font-weight: 400; letter-spacing: 0; 
 
 /* The controls */
 
-footer { grid-area: controls; display: grid; gap: 0.7rem; padding: 0.9rem 1.5rem 1rem; border-top: 1px solid #2b3a26 }
+footer { grid-area: controls; display: grid; gap: 0.2rem; padding: 0.4rem 1.5rem 1rem; border-top: 1px solid #2b3a26 }
+
+.hint { display: flex; justify-content: space-between; align-items: center; gap: 1rem; min-height: 3rem }
+.hint p { margin: 0; font-size: 0.95rem; line-height: 1.3; color: #d8d2b8 }
+.hint strong { margin-right: 0.2em; font: italic 600 1.3rem / 1 var(--font-heading); color: var(--gold) }
+
+.pips { display: flex; gap: 0.35rem }
+.pips span { width: 0.65rem; height: 0.65rem; border: 1px solid var(--gold); border-radius: 50%; transition: background 0.4s }
+.pips .done { background: var(--gold) }
 
 .controls, .moves, .options { display: flex; flex-wrap: wrap; gap: 0.4rem }
 .controls { justify-content: space-between }
@@ -122,7 +130,10 @@ aside {
 @media (max-width: 860px) and (orientation: portrait) {
   main { grid-template: "stage" min(112vw, 56dvh) "controls" auto "panel" 1fr / minmax(0, 1fr); height: auto; min-height: 100dvh }
   h1 { margin: 0.6rem 0.8rem }
-  footer { padding: 0.7rem 0.8rem 0.4rem }
+  footer { padding: 0.2rem 0.8rem }
+  .hint { min-height: 4.2rem }
+  .pips { flex-direction: column; gap: 0.15rem }
+  .pips span { width: 0.5rem; height: 0.5rem }
   .moves, .options, .controls button { flex: auto }
   .controls button { padding-inline: 0.5rem }
   aside { grid-template-columns: 1fr 1fr; align-items: center; align-content: start; padding: 1rem }

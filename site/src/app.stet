@@ -1,4 +1,5 @@
 import ./controls { Controls }
+import ./hint { Hint }
 import ./panel { Panel }
 import ./stage { Stage }
 
@@ -6,7 +7,7 @@ view Page() {
   <main class="dark" on.keydown={controls.press_key(event)}>
     <h1>"Burrs " <em>"from the hedge"</em></h1>
     <Stage/>
-    <footer><Controls/></footer>
+    <footer><Hint/><Controls/></footer>
     <Panel/>
   </main>
 }

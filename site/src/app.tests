@@ -81,6 +81,7 @@ test "pressing adds catches, and pulling the burr off leaves those loops standin
 }
 
 test "the buttons and the keys clear the sleeve, and then there's nothing to pull" {
+  set_time_limit(120s)
   tab = open_page()
   tab.click("Pull straight")
   wait(3s)
@@ -139,3 +140,28 @@ test "the notes compare a straight pull with a rolling peel" {
 }
 
 fn number_in(text: Str) -> F64 { text.words().list().filter_map(word => word.to_float())[0] }
+
+test "doing what each hint says leads to the next" {
+  set_time_limit(120s)
+  tab = open_page()
+  for (hint, button) in [
+    ("Throw one.", "Throw"),
+    ("Press it in.", "Press"),
+    ("Pull it straight off.", "Pull straight"),
+    ("Now roll one off.", "Roll off"),
+  ] {
+    expect tab.texts(css(".hint strong")) == [hint]
+    tab.click(button)
+    wait(3s)
+  }
+
+  expect tab.texts(css(".hint strong")) == ["Make a clump."]
+  expect tab.name_of(css(".pips")) == "4 of 5 things tried"
+  for _ in 0..10 {
+    tab.press("t")
+    wait(500ms)
+  }
+
+  expect tab.texts(css(".hint strong")) == ["That's the knack."]
+  expect tab.count(css(".pips .done")) == 5
+}

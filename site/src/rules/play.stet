@@ -3,6 +3,7 @@ import random { Rng }
 import ./cloth { wrist_x }
 import ./gesture { Gesture, Move }
 import ./lens { Lens }
+import ./lessons { Lesson }
 import ./notebook { Notebook }
 import ./plane { Vec, distance, step_time, vec }
 import ./strands { Strand }
@@ -23,6 +24,8 @@ pub type Play {
   pub readonly chosen: Int,
   pub readonly lens: Lens,
   pub readonly notes: Notebook = Notebook(),
+  pub readonly learned: Set<Lesson> = Set(),
+  last_picked: Int? = none,
   control: Control = :idle,
   unspent_time: F64 = 0.0,
   rng: Rng,
@@ -45,6 +48,14 @@ pub fn Play.advance(edit self, seconds: F64) {
   }
 
   @lens.glide(@held_strands(), seconds)
+  for lesson in Lesson.all {
+    if @learned.has(lesson) or not lesson.is_met(@scene, @notes, @last_picked) { continue }
+    @learned.add(lesson)
+  }
+}
+
+pub fn Play.next_lesson(self) -> Lesson? {
+  Lesson.all.first_where(lesson => not @learned.has(lesson))
 }
 
 fn Play.step(edit self) {
@@ -104,6 +115,7 @@ pub fn Play.pointer_down(edit self, pointer: Int, point: Vec, radius: F64) {
 }
 
 fn Play.choose(edit self, id: Int) {
+  if not @scene.is_picked(id) { @last_picked = id }
   @chosen = id
   @lens.follow_burr()
 }
