@@ -5,7 +5,7 @@ import ./plane { Vec, heading, quarter_turn, step_time, vec, world_height, zero 
 pub const spine_count = 56
 pub const core_radius = 17.0
 pub const reach = 32.0
-pub const gravity = vec(0.0, 1300.0)
+pub const gravity = vec(0.0, 850.0)
 
 const inertia = 400.0
 

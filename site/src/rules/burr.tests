@@ -2,7 +2,7 @@ test "left alone for a second, a burr follows a parabola and keeps its spin" {
   var burr = Burr { position: zero, velocity: vec(100.0, -200.0), spin: 3.0 }
   for _ in 0..plane.steps_per_second { burr = burr.moved(Push {}) }
   expect burr.position.x.is_near(100.0, 1e-6)
-  expect burr.position.y.is_near(-200.0 + 1300.0 / 2.0, 1.5)
+  expect burr.position.y.is_near(-200.0 + 850.0 / 2.0, 1.5)
   expect burr.angle.is_near(3.0, 1e-6)
 }
 

@@ -7,7 +7,9 @@ import ./wool { Loop }
 
 // The spines sink into the knit, so a burr rests lower than they reach.
 const resting_height = 26.0
-const contact_stiffness = 5000.0
+
+// If this were softer, a pressed burr would sink in, and shed its new catches as it sprang back.
+const contact_stiffness = 9000.0
 const contact_drag = 22.0
 const friction = 0.8
 

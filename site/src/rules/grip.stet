@@ -1,7 +1,7 @@
 // When a hook lets go. Its angle is the one between its shank and the fiber that it holds, in
 // degrees: 0 is a pull straight along the shank, which seats the fiber deepest in the crook.
 
-// Loads are in the simulation's own units, in which a burr weighs 1,300.
+// Loads are in the simulation's own units, in which a burr weighs 850.
 pub const firmest = 9000.0
 pub const weakest = 1100.0
 

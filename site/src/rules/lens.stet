@@ -13,12 +13,16 @@ pub type Lens {
   pub readonly center: Vec,
   pub readonly radius: F64 = closest_radius,
   resting_place: Vec,
+  patch_size: Int = 0,
   is_following: Bool = true,
 }
 
 pub fn Lens.new(center: Vec) -> Lens { Lens { center, resting_place: center } }
 
-pub fn Lens.follow_burr(edit self) { @is_following = true }
+pub fn Lens.follow_burr(edit self) {
+  @is_following = true
+  @patch_size = 0
+}
 
 pub fn Lens.move_to(edit self, point: Vec) {
   @is_following = false
@@ -28,8 +32,9 @@ pub fn Lens.move_to(edit self, point: Vec) {
 // Notes a place where fuzz was left. Several in a row lead the lens to the middle of their patch.
 pub fn Lens.note_fuzz(edit self, place: Vec) {
   if not @is_following { return }
-  is_same_patch = distance(place, @resting_place) < 1.5 * closest_radius
-  @resting_place = if is_same_patch { @resting_place.mix(place, 0.2) } else { place }
+  is_same_patch = distance(place, @resting_place) < 2.0 * closest_radius
+  @patch_size = if is_same_patch { @patch_size + 1 } else { 1 }
+  @resting_place = @resting_place.mix(place, 1.0 / F64(@patch_size))
 }
 
 // `held` has the chosen burr's strands.

@@ -1,3 +1,4 @@
+import ./burr
 import ./stalks
 
 const mouse = 1
@@ -41,7 +42,7 @@ test "a burr that's dropped, or whose drag is interrupted, falls and isn't throw
   play.advance(0.5)
   play.pointer_up(mouse)
   play.advance(0.2)
-  expect play.scene.is_free(0) and play.scene.burrs[0].velocity.y > 200.0
+  expect play.scene.is_free(0) and play.scene.burrs[0].velocity.y > 0.19 * burr.gravity.y
 }
 
 test "a second finger can't take, move or drop what the first is holding" {

@@ -36,7 +36,7 @@ test "a clump that's carried off and dropped falls together, and leaves no catch
   scene.let_go()
   run(edit scene, 200ms)
   expect scene.catches.clump_of(from_below) == [from_below, second]
-  expect scene.burrs[second].velocity.y.is_near(1300.0 * 0.2, 25.0)
+  expect scene.burrs[second].velocity.y.is_near(850.0 * 0.2, 25.0)
   run(edit scene, 2s)
   expect scene.catches.all.is_empty()
   expect not scene.is_picked(from_below) and not scene.is_picked(second)
