@@ -1,10 +1,19 @@
 import ./controls { Controls }
 import ./hint { Hint }
 import ./panel { Panel }
+import ./sound
 import ./stage { Stage }
 
 view Page() {
-  <main class="dark" on.keydown={controls.press_key(event)}>
+  <main
+    class="dark"
+    on.pointerdown={sound.wake()}
+    on.pointerup={sound.wake()}
+    on.keydown={
+      sound.wake()
+      controls.press_key(event)
+    }
+  >
     <h1>"Burrs " <em>"from the hedge"</em></h1>
     <Stage/>
     <footer><Hint/><Controls/></footer>

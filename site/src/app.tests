@@ -165,3 +165,10 @@ test "doing what each hint says leads to the next" {
   expect tab.texts(css(".hint strong")) == ["That's the knack."]
   expect tab.count(css(".pips .done")) == 5
 }
+
+test "the sound can be turned off" {
+  tab = open_page()
+  expect tab.attribute("Sound", "aria-pressed") == "true"
+  tab.click("Sound")
+  expect tab.attribute("Sound", "aria-pressed") == "false"
+}

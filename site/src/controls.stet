@@ -3,6 +3,7 @@ import icons { Icon }
 import widgets/shortcuts
 import ./game
 import ./rules/gesture { Move }
+import ./sound
 
 type Command = throw | perform(Move)
 
@@ -51,6 +52,9 @@ pub view Controls() {
     <div class="options">
       <button class="ghost" aria-pressed={game.is_slow} on.click={game.toggle_slow_motion()}>
         <Icon name={icons.snail}/>"Slow motion"
+      </button>
+      <button class="ghost" aria-pressed={sound.is_on} on.click={sound.toggle()}>
+        <Icon name={if sound.is_on { icons.volume_2 } else { icons.volume_x }}/>"Sound"
       </button>
       <button class="ghost" on.click={game.start_over()}>
         <Icon name={icons.rotate_ccw}/>"Start over"

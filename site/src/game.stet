@@ -4,6 +4,7 @@ import ./rules/camera { Camera, framing }
 import ./rules/gesture { Move }
 import ./rules/plane { Vec, vec }
 import ./rules/play { Play }
+import ./sound
 
 // However small the stage is, a burr can be taken from this many pixels away.
 const fingertip_radius = 28.0
@@ -17,7 +18,9 @@ pub var is_slow = false
 pub live tally = @sitting.tally()
 
 pub fn advance(seconds: F64) {
-  @sitting.advance(if @is_slow { seconds * slow_motion_rate } else { seconds })
+  rate = if @is_slow { slow_motion_rate } else { 1.0 }
+  @sitting.advance(seconds * rate)
+  sound.crackle(@sitting.snaps, rate)
 }
 
 pub fn toggle_slow_motion() { @is_slow = not @is_slow }

@@ -22,23 +22,34 @@ pub fn paint_nap(pen: Pen, camera: Camera, scene: World) {
   for index, fiber in scene.loops {
     root = fiber.root(scene.sleeve)
     if is_caught[index] or not camera.sees(root, fiber.length()) { continue }
-    trace_loop(pen, fiber, root, scene.sleeve.normal(fiber.spot))
+    trace_loop(pen, fiber, root, scene.sleeve.normal(fiber.spot), scene.time)
     color = if fiber.is_standing() { "#e9f3fb" } else { knit.nap_color(fiber.spot) }
     stroke(pen, color, fiber_width(camera))
   }
 }
 
-// A loop lies low and round until it's pulled, and then stands tall and narrow.
-fn trace_loop(pen: Pen, fiber: Loop, root: Vec, normal: Vec) {
+// A loop lies low and round until it's pulled. Then it stands tall and narrow, with a kink in it.
+fn trace_loop(pen: Pen, fiber: Loop, root: Vec, normal: Vec, now: F64) {
   raised = fiber.fuzz.sqrt()
-  up = (normal + quarter_turn(normal) * (fiber.lean * (1.5 - 1.2 * raised))).normalize_or_zero()
-  crown = root + up * (fiber.length() * (1.0 + raised / 3.0))
+  lean = fiber.lean * (1.5 - 1.2 * raised) + 0.7 * fiber.sway(now)
+  up = (normal + quarter_turn(normal) * lean).normalize_or_zero()
   aside = quarter_turn(up)
-  (from, to) = (root - aside, root + aside)
-  (left, right) = (crown - aside * (7.5 - 2.0 * raised), crown + aside * (7.5 - 2.0 * raised))
+  kink = aside * (3.0 * raised * (fiber.depth * 40.0).sin())
+  waist = root + up * (fiber.length() * 0.55) + kink * 0.3
+  crown = root + up * (fiber.length() * 1.15) - kink
+  width = aside * (2.9 - 1.3 * raised)
   pen.begin_path()
-  pen.move_to(from.x, from.y)
-  pen.bezier_curve_to(left.x, left.y, right.x, right.y, to.x, to.y)
+  for leg in [1.0, -1.0] {
+    add_curve(
+      pen,
+      root + aside * leg,
+      root.mix(waist, 0.5) + kink + width * leg,
+      waist + width * leg,
+    )
+  }
+
+  (left, right, end) = (crown - width, crown + width, waist + width)
+  pen.bezier_curve_to(left.x, left.y, right.x, right.y, end.x, end.y)
 }
 
 pub fn paint_strands(pen: Pen, camera: Camera, scene: World) {

@@ -2,6 +2,7 @@
 import random { Rng }
 import ./cloth { wrist_x }
 import ./gesture { Gesture, Move }
+import ./grip
 import ./lens { Lens }
 import ./lessons { Lesson }
 import ./notebook { Notebook }
@@ -18,6 +19,9 @@ type Drag { pointer: Int, start: Vec, would_throw: Bool }
 // Only one thing has the hand at a time.
 type Control = idle | dragging(Drag) | looking(pointer: Int) | performing(Gesture)
 
+// A hook that let go `delay` seconds into the latest advance. Its force is from 0 to 1.
+pub data Snap { delay: F64, force: F64 }
+
 pub type Play {
   pub readonly scene: World,
   // The burr that was last thrown or touched.
@@ -25,6 +29,7 @@ pub type Play {
   pub readonly lens: Lens,
   pub readonly notes: Notebook = Notebook(),
   pub readonly learned: Set<Lesson> = Set(),
+  pub readonly snaps: List<Snap> = [],
   last_picked: Int? = none,
   control: Control = :idle,
   unspent_time: F64 = 0.0,
@@ -41,13 +46,21 @@ pub fn Play.new(seed: Int) -> Play {
 fn on_the_arm(x: F64) -> Vec { vec(min(x, wrist_x - 110.0), 405.0) }
 
 pub fn Play.advance(edit self, seconds: F64) {
+  @snaps.clear()
+  start = @scene.time
   @unspent_time += seconds
   while @unspent_time >= step_time {
     @unspent_time -= step_time
-    @step()
+    for strand in @step() {
+      @snaps.push(Snap { delay: @scene.time - start, force: min(strand.load / grip.firmest, 1.0) })
+    }
   }
 
   @lens.glide(@held_strands(), seconds)
+  @mark_lessons()
+}
+
+fn Play.mark_lessons(edit self) {
   for lesson in Lesson.all {
     if @learned.has(lesson) or not lesson.is_met(@scene, @notes, @last_picked) { continue }
     @learned.add(lesson)
@@ -58,7 +71,8 @@ pub fn Play.next_lesson(self) -> Lesson? {
   Lesson.all.first_where(lesson => not @learned.has(lesson))
 }
 
-fn Play.step(edit self) {
+// Returns the strands that slipped.
+fn Play.step(edit self) -> List<Strand> {
   @steer_gesture()
   slipped = @scene.step()
   @notes.observe(@scene, slipped)
@@ -67,6 +81,8 @@ fn Play.step(edit self) {
     spot = @scene.loops[index].spot
     @lens.note_fuzz(cloth.resting_place(spot.side, spot.column) + vec(0.0, 8.0 * spot.side.outward))
   }
+
+  slipped
 }
 
 fn Play.steer_gesture(edit self) {

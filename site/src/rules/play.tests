@@ -55,3 +55,14 @@ test "a second finger can't take, move or drop what the first is holding" {
   expect play.scene.hand?.burr == 0 and not play.scene.is_picked(1)
   expect distance(play.scene.burrs[0].position, stalks.places[0]) < 1.0
 }
+
+test "each hook that lets go is heard once" {
+  var sitting = settled()
+  hooks = sitting.tally().catches
+  sitting.perform(:pull)
+  sitting.advance(3.0)
+  expect sitting.snaps.size == hooks
+  expect sitting.snaps.all(snap => 0.0 < snap.delay < 3.0 and 0.0 < snap.force <= 1.0)
+  sitting.advance(0.1)
+  expect sitting.snaps.is_empty()
+}

@@ -33,9 +33,10 @@ test "the same stretch holds along the shank, and slips across it" {
 test "a loop that has been pulled stands up and is longer, but only up to a point" {
   var teased = lone_loop
   expect not teased.is_standing()
-  teased.tease(4500.0)
+  teased.tease(4500.0, 1.0)
   expect teased.is_standing() and teased.length() == 16.5
   expect strand_at(vec(0.0, -16.0), held: teased).load == 0.0
-  teased.tease(9000.0)
+  teased.tease(9000.0, 2.0)
+  expect teased.sway(2.03) > 0.5 and teased.sway(4.0).abs() < 0.001
   expect teased.length() == 23.0
 }

@@ -19,6 +19,7 @@ pub data Loop {
   lean: F64,
   // This goes from 0, as it was knitted, to 1 when it's drawn right out and stands upright.
   fuzz: F64 = 0.0,
+  released_at: F64 = 0.0,
 }
 
 pub fn knit_loops(edit rng: Rng) -> List<Loop> {
@@ -52,4 +53,13 @@ pub fn Loop.length(self) -> F64 { @knitted_length + @fuzz * longest_fuzz }
 pub fn Loop.is_standing(self) -> Bool { @fuzz > 0.0 }
 
 // The harder a loop was pulled before it slipped, the further it's left sticking out.
-pub fn Loop.tease(edit self, load: F64) { @fuzz = min(@fuzz + load / grip.firmest, 1.0) }
+pub fn Loop.tease(edit self, load: F64, now: F64) {
+  @released_at = now
+  @fuzz = min(@fuzz + load / grip.firmest, 1.0)
+}
+
+// How far a loop is swung aside, as it quivers after being let go.
+pub fn Loop.sway(self, now: F64) -> F64 {
+  age = now - @released_at
+  @fuzz.sqrt() * (-5.0 * age).exp() * (age * (44.0 + 12.0 * @lean)).sin()
+}

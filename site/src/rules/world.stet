@@ -6,7 +6,7 @@ import ./cloth { Cloth, Side }
 import ./forces
 import ./grip
 import ./hand { Hand }
-import ./plane { Vec, at_most, distance, vec }
+import ./plane { Vec, at_most, distance, step_time, vec }
 import ./snagging
 import ./stalks { Stalk }
 import ./strands { Strand }
@@ -22,6 +22,7 @@ pub type World {
   pub readonly stalks: List<Stalk>,
   pub readonly catches: Catches,
   pub readonly hand: Hand? = none,
+  pub readonly time: F64 = 0.0,
   rng: Rng,
 }
 
@@ -137,6 +138,7 @@ pub fn World.step(edit self) -> List<Strand> {
   @tease_loops(slipped)
   @move_burrs(@gather_pushes())
   @sleeve.step()
+  @time += step_time
   slipped
 }
 
@@ -195,7 +197,7 @@ fn World.release_overloaded(edit self) -> List<Strand> {
 
 fn World.tease_loops(edit self, slipped: [Strand]) {
   for strand in slipped {
-    if strand.caught.anchor is :wool(index) { @loops[index].tease(strand.load) }
+    if strand.caught.anchor is :wool(index) { @loops[index].tease(strand.load, @time) }
   }
 }
 
