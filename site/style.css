@@ -19,7 +19,7 @@ main {
   display: grid;
   grid-template: "stage panel" minmax(0, 1fr) "controls panel" auto / minmax(0, 1fr) clamp(20rem, 28vw, 30rem);
   height: 100dvh;
-  min-height: 26rem;
+  min-height: 20rem;
   background: var(--hedge);
   color: var(--cream);
 }
@@ -103,7 +103,7 @@ aside {
 #lens { display: block; width: 100%; aspect-ratio: 1; border-radius: 50% }
 
 .tally { display: grid; grid-template-columns: repeat(3, 1fr); gap: 0; margin: 0; text-align: center }
-.tally div { display: flex; flex-direction: column-reverse; justify-content: flex-end; padding: 0 0.6rem }
+.tally div { display: flex; flex-direction: column-reverse; justify-content: flex-end; padding: 0 0.3rem }
 .tally div + div { border-left: 1px solid var(--rule) }
 .tally dt { font-size: 0.8rem; line-height: 1.25; color: var(--faded-ink) }
 .tally dd { margin: 0; font: 600 2.1rem / 1.1 var(--font-heading); font-variant-numeric: lining-nums tabular-nums }
@@ -142,4 +142,15 @@ aside {
   .tally div + div { border-top: 1px solid var(--rule); border-left: 0 }
   .tally dd { flex: none; min-width: 1.2em; text-align: right }
   .strain, .removals { grid-column: 1 / -1 }
+}
+
+@media (max-height: 480px) and (orientation: landscape) {
+  main { grid-template-columns: minmax(0, 1fr) 14rem }
+  h1 { margin: 0.6rem 0.8rem }
+  footer { padding: 0 0.6rem 0.4rem }
+  .hint { min-height: 2.6rem }
+  .controls button { padding-inline: 0.4rem; font-size: 0.8rem }
+  aside { padding: 0.7rem }
+  .strain figcaption { flex-wrap: wrap }
+  .removals { grid-template-columns: 1fr }
 }

@@ -1,6 +1,8 @@
 import test_tabs { BrowserTab, TestColor, css, open_blank_tab, wait }
+import ./rules/burr
 import ./rules/camera { framing }
 import ./rules/plane { Vec, distance, vec }
+import ./rules/play { Play }
 import ./rules/stalks
 
 with test_tabs
@@ -171,4 +173,60 @@ test "the sound can be turned off" {
   expect tab.attribute("Sound", "aria-pressed") == "true"
   tab.click("Sound")
   expect tab.attribute("Sound", "aria-pressed") == "false"
+}
+
+fn color_in_lens(tab: BrowserTab, twin: Play, point: Vec) -> TestColor {
+  box = tab.bounding_box(css("#lens"))
+  camera = twin.lens.camera(vec(box.width, box.height))
+  if not camera.sees(point, -1.0) { return TestColor {} }
+  pixel = camera.to_pixel(point)
+  tab.color_at(css("#lens"), pixel.x, pixel.y)
+}
+
+// The twin plays the same game outside the page, and so knows where each hook is.
+test "the count of catches is the number of hooks that are drawn with a bead and a fiber" {
+  tab = open_page()
+  tug = vec(0.0, -each(30.0, 50.0, 120.0))
+  drag(tab, top_burr, tug)
+  var twin = Play(1)
+  twin.advance(1.5)
+  twin.pointer_down(1, top_burr, 40.0)
+  twin.pointer_move(1, top_burr + tug)
+  twin.advance(1.5)
+
+  tips = List.filled_by(burr.spine_count, index => twin.scene.burrs[twin.chosen].tip(index))
+  beads = tips.map(tip => color_in_lens(tab, twin, tip)).count(it => it.r > 240 and it.g < 110)
+  expect beads == figure(tab, "catches") and beads == twin.held_strands().size
+  expect (beads == 0) == (tug.y == -120.0)
+  for strand in twin.held_strands().filter(it => it.load > 0.0) {
+    middle = strand.tip.mix(strand.root, 0.3)
+    expect any step in -5..=5 {
+      color_in_lens(tab, twin, middle + vec(F64(step) / 4.0, 0.0)).b > 220
+    }
+  }
+}
+
+test "a touch that's interrupted lets go, and the next one works" {
+  tab = open_page()
+  (first, second) = (on_stage(tab, stalks.places[0]), on_stage(tab, stalks.places[4]))
+  tab.finger_down(css("#stage"), first.x, first.y)
+  expect tab.count(css("#stage.holding")) == 1
+  tab.cancel_touch()
+  wait(1s)
+  expect tab.count(css("#stage.holding")) == 0 and figure(tab, "stuck") == 3
+  tab.finger_down(css("#stage"), second.x, second.y)
+  tab.finger_up()
+  wait(1s)
+  expect figure(tab, "stuck") == 4
+}
+
+test "on a phone, the stage and the lens are both in sight, and the burrs are where they were" {
+  tab = open_page()
+  tab.resize(390, 800)
+  wait(200ms)
+  expect not tab.overflows_horizontally(css("html"))
+  lens = tab.bounding_box(css("#lens"))
+  expect lens.y + lens.height <= 800.0
+  drag(tab, top_burr, vec(0.0, -200.0))
+  expect figure(tab, "stuck") == 2
 }

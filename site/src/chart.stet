@@ -48,6 +48,11 @@ pub view StrainChart(trace: [Sample]) {
         <line class="grid" x1={left} x2={right} y1={y} y2={y}/>
         <text x={left - 5.0} y={y + 3.5} text-anchor="end">"{level} N"</text>
       }
+      if trace.is_empty() {
+        <text x={(left + right) / 2.0} y="67" text-anchor="middle">
+          "Tug at a burr to start the trace."
+        </text>
+      }
       <polygon class="load" points={outline(trace)}/>
       for index, sample in trace key index {
         if sample.releases == 0 { continue }

@@ -18,7 +18,7 @@ view Tally() {
 
   <dl class="tally">
     <div>
-      <dt><span class="bead"></span>"Catches on this burr"</dt>
+      <dt><span class="bead"></span>"This burr’s catches"</dt>
       <dd id="catches">"{tally.catches}"</dd>
     </div>
     <div><dt>"Burrs on the sleeve"</dt><dd id="stuck">"{tally.stuck}"</dd></div>

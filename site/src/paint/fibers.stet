@@ -63,9 +63,9 @@ pub fn paint_strands(pen: Pen, camera: Camera, scene: World) {
 
 // A bead marks each catch that the page counts.
 pub fn paint_beads(pen: Pen, camera: Camera, counted: [Strand]) {
-  for strand in counted {
-    disc(pen, strand.tip, max(0.85, 1.5 / camera.scale), bead_color)
-  }
+  radius = max(0.85, 1.8 / camera.scale)
+  for strand in counted { disc(pen, strand.tip, radius * 1.35, "rgb(40 6 16 / 0.6)") }
+  for strand in counted { disc(pen, strand.tip, radius, bead_color) }
 }
 
 // The loop's two legs bow apart while it's slack, and it goes from blue to white as it strains.

@@ -56,9 +56,11 @@ pub fn Catches.tangles_of(self, burr: Int) -> Int {
   @all.count(caught => caught.involves(burr) and not caught.is_in_wool())
 }
 
-// This burr, and all those that are joined to it, directly or through others.
-pub fn Catches.clump_of(self, burr: Int) -> List<Int> {
-  var clump: List<Int> = [burr], visited = 0
+pub fn Catches.clump_of(self, burr: Int) -> List<Int> { @joined_to([burr]) }
+
+// These burrs, and all those that are joined to them, directly or through others.
+pub fn Catches.joined_to(self, take burrs: List<Int>) -> List<Int> {
+  var clump = burrs, visited = 0
   while visited < clump.size {
     member = clump[visited]
     visited += 1

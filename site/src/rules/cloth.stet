@@ -74,10 +74,10 @@ pub fn Cloth.velocity(self, spot: Spot) -> Vec {
   edge[before].velocity.mix(edge[before + 1].velocity, share)
 }
 
-// Points straight out of the cloth.
+// Points straight out of the cloth. It turns smoothly past a knot, or a burr would rattle there.
 pub fn Cloth.normal(self, spot: Spot) -> Vec {
-  (before, _) = spot.split()
-  along = @knot(spot.side, before + 1) - @knot(spot.side, before)
+  ahead = @place(Spot { ..spot, column: spot.column + 0.5 })
+  along = ahead - @place(Spot { ..spot, column: spot.column - 0.5 })
   quarter_turn(along.normalize_or_zero()) * spot.side.outward
 }
 

@@ -1,7 +1,7 @@
 // What a burr feels, besides its weight, while it's caught on something.
 import ./burr { Burr, Push }
-import ./cloth { Cloth }
-import ./plane { at_most }
+import ./cloth { Cloth, wrist_x }
+import ./plane { at_most, vec }
 import ./strands { Strand }
 import ./wool { Loop }
 
@@ -10,8 +10,10 @@ const resting_height = 26.0
 
 // If this were softer, a pressed burr would sink in, and shed its new catches as it sprang back.
 const contact_stiffness = 9000.0
+const deepest_dent = 12.0
 const contact_drag = 22.0
 const friction = 0.8
+const fingertips_x = wrist_x + 220.0
 
 // The nap of the wool soaks up the swinging of a burr that hangs in it.
 const nap_drag = 7.0
@@ -39,10 +41,17 @@ pub fn pull_on_strand(
 pub fn rest_on_sleeve(body: Burr, edit push: Push, edit sleeve: Cloth) {
   push.force -= body.velocity * nap_drag
   push.torque -= body.spin * nap_spin_drag
-  bearing = sleeve.bearing(body.position) else return
-  if not (0.0 < bearing.height < resting_height) { return }
 
-  pressure = (resting_height - bearing.height) * contact_stiffness
+  // A burr that overhangs the cuff rests on the mitten, which is about as thick.
+  bearing = sleeve.bearing(vec(min(body.position.x, wrist_x), body.position.y)) else return
+  if bearing.height >= resting_height { return }
+
+  // A burr that was in front of the arm when its clump stuck is eased out, and not fired out.
+  depth = if bearing.height > 0.0 { resting_height - bearing.height } else { 2.0 }
+
+  // The mitten gives way gradually at its tip, or a burr would rattle there.
+  support = ((fingertips_x - body.position.x) / burr.reach).clamp(0.0, 1.0)
+  pressure = min(depth, deepest_dent) * contact_stiffness * support * support
   arm = bearing.normal * -bearing.height
   rubbing = body.velocity_at(arm) - sleeve.velocity(bearing.spot)
   force = bearing.normal * pressure - at_most(rubbing * contact_drag, pressure * friction)
@@ -55,7 +64,7 @@ pub fn jostle(a: Int, b: Int, burrs: [Burr], edit pushes: [Push]) {
   gap = burrs[b].position - burrs[a].position
   if gap.length() >= 2.0 * burr.reach { return }
   arm = gap / 2.0
-  pressure = (meshed_distance - gap.length()).clamp(0.0, 12.0) * contact_stiffness
+  pressure = (meshed_distance - gap.length()).clamp(0.0, deepest_dent) * contact_stiffness
   rubbing = burrs[a].velocity_at(arm) - burrs[b].velocity_at(-arm)
   force = gap.normalize_or_zero() * pressure + rubbing * contact_drag
   pushes[a].add(-force, arm)

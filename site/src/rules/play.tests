@@ -1,4 +1,5 @@
 import ./burr
+import ./helpers { greatest_lift }
 import ./stalks
 
 const mouse = 1
@@ -65,4 +66,39 @@ test "each hook that lets go is heard once" {
   expect sitting.snaps.all(snap => 0.0 < snap.delay < 3.0 and 0.0 < snap.force <= 1.0)
   sitting.advance(0.1)
   expect sitting.snaps.is_empty()
+}
+
+// Throws, makes a move, or drags a burr wildly about, even off the stage.
+fn act_roughly(edit sitting: Play, edit rng: Rng) {
+  match rng.below(4) {
+    0 => sitting.throw_next()
+    1 => sitting.perform(Move.all[rng.below(3)])
+    else => {
+      sitting.pointer_down(mouse, sitting.scene.burrs[rng.below(14)].position, 40.0)
+      for _ in 0..3 {
+        sitting.pointer_move(mouse, vec(800.0, 400.0) + vec(rng.normal(), rng.normal()) * 250.0)
+        sitting.advance(0.7 * rng.float())
+      }
+
+      sitting.pointer_up(mouse)
+    }
+  }
+
+  sitting.advance(0.5 * rng.float())
+}
+
+test "after rough play everything comes to rest, and no burr is in the arm or in midair" {
+  set_time_limit(120s)
+  seed = each(0..40)
+  var sitting = Play(seed), rng = random.new(seed)
+  for _ in 0..25 { act_roughly(edit sitting, edit rng) }
+  sitting.advance(15.0)
+
+  scene = sitting.scene
+  expect greatest_lift(scene.sleeve) < 40.0
+  for id in scene.ids().filter(it => scene.is_picked(it)) {
+    expect scene.footing(id) is not none
+    expect scene.burrs[id].velocity.length() < 20.0
+    expect (scene.sleeve.bearing(scene.burrs[id].position)?.height else 99.0) > 10.0
+  }
 }

@@ -65,7 +65,9 @@ pub fn World.footing(self, id: Int) -> Side? {
   none
 }
 
-pub fn World.stuck_burrs(self) -> List<Int> { @ids().filter(id => @footing(id) is not none) }
+pub fn World.stuck_burrs(self) -> List<Int> {
+  @catches.joined_to(@ids().filter(id => @catches.loops_held_by(id) > 0))
+}
 
 // The nearest burr whose center is within this distance.
 pub fn World.burr_near(self, point: Vec, radius: F64) -> Int? {
@@ -211,8 +213,8 @@ fn World.gather_pushes(edit self) -> List<Push> {
     forces.pull_on_strand(strand, @burrs, @loops, edit pushes, edit @sleeve)
   }
 
-  for id, body in @burrs {
-    if @catches.loops_held_by(id) > 0 { forces.rest_on_sleeve(body, edit pushes[id], edit @sleeve) }
+  for id in @stuck_burrs() {
+    forces.rest_on_sleeve(@burrs[id], edit pushes[id], edit @sleeve)
   }
 
   bound = @ids().filter(id => @is_picked(id) and not @is_free(id))
