@@ -129,7 +129,10 @@ test "the notes compare a straight pull with a rolling peel" {
   hooks = figure(tab, "catches")
   drag(tab, top_burr, vec(0.0, -200.0))
   pull = tab.texts(css("#last-straight dd"))
+  noted = twin_after(vec(0.0, -200.0)).notes.latest[:straight]
+  expect number_in(pull[0]).is_near(noted.newtons, 0.01)
   expect pull[1] == "freed {hooks} hooks"
+  expect number_in(pull[2]).is_near(noted.millimeters, 0.6)
   expect 0 < tab.count(css(".release")) <= hooks
   expect tab.texts(css("#last-rolled dd")) == untried
 
@@ -183,16 +186,22 @@ fn color_in_lens(tab: BrowserTab, twin: Play, point: Vec) -> TestColor {
   tab.color_at(css("#lens"), pixel.x, pixel.y)
 }
 
-// The twin plays the same game outside the page, and so knows where each hook is.
-test "the count of catches is the number of hooks that are drawn with a bead and a fiber" {
-  tab = open_page()
-  tug = vec(0.0, -each(30.0, 50.0, 120.0))
-  drag(tab, top_burr, tug)
+// A twin makes the same tug at the top burr outside the page, and so knows what it should show.
+fn twin_after(tug: Vec) -> Play {
   var twin = Play(1)
   twin.advance(1.5)
   twin.pointer_down(1, top_burr, 40.0)
   twin.pointer_move(1, top_burr + tug)
   twin.advance(1.5)
+  twin
+}
+
+test "the count of catches is the number of hooks that are drawn with a bead and a fiber" {
+  set_time_limit(120s)
+  tab = open_page()
+  tug = vec(0.0, -each(30.0, 50.0, 120.0))
+  drag(tab, top_burr, tug)
+  twin = twin_after(tug)
 
   tips = List.filled_by(burr.spine_count, index => twin.scene.burrs[twin.chosen].tip(index))
   beads = tips.map(tip => color_in_lens(tab, twin, tip)).count(it => it.r > 240 and it.g < 110)
