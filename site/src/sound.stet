@@ -10,6 +10,7 @@ var audio: AudioContext? = none
 pub fn toggle() { @is_on = not @is_on }
 
 // A browser allows sound only once the player has done something, so the page's handlers call this.
+// A touch doesn't count until the finger lifts.
 pub action wake() {
   restart if running
 
