@@ -1,5 +1,6 @@
 // A burr is a stiff ball of hooked spines.
 import math { tau }
+import ./meaning { has_fallen }
 import ./plane { Vec, heading, quarter_turn, step_time, vec, world_height, zero }
 
 pub const spine_count = 56
@@ -52,6 +53,8 @@ pub fn Burr.is_lost(self) -> Bool { @position.y > world_height + 300.0 }
 
 // The burr as it is one step later.
 pub fn Burr.moved(self, push: Push) -> Burr {
+  claim if identical(push, Push {}) { has_fallen(self, result) }
+
   velocity = @velocity + (gravity + push.force) * step_time
   spin = @spin + push.torque / inertia * step_time
   Burr {

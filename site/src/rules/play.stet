@@ -5,6 +5,7 @@ import ./gesture { Gesture, Move }
 import ./grip
 import ./lens { Lens }
 import ./lessons { Lesson }
+import ./meaning { catches_of }
 import ./notebook { Notebook }
 import ./plane { Vec, distance, step_time, vec }
 import ./strands { Strand }
@@ -95,8 +96,7 @@ fn Play.steer_gesture(edit self) {
 
 // The chosen burr's catches, which are drawn with a bead each.
 pub fn Play.held_strands(self) -> List<Strand> {
-  claim result.map(strand => strand.caught)
-    == @scene.catches.all.filter(caught => caught.involves(@chosen))
+  claim result.map(strand => strand.caught) == catches_of(@scene.catches.all, @chosen)
 
   @scene.strands().filter(strand => strand.caught.involves(@chosen))
 }
@@ -106,7 +106,7 @@ pub data Tally { catches: Int, stuck: Int, standing: Int }
 pub fn Play.tally(self) -> Tally {
   // The count on the page is the number of beads, and also the number of catches that the burr has.
   claim result.catches == @held_strands().size
-  claim result.catches == @scene.catches.all.count(caught => caught.involves(@chosen))
+  claim result.catches == catches_of(@scene.catches.all, @chosen).size
 
   Tally {
     catches: @held_strands().size,

@@ -6,6 +6,7 @@ import ./cloth { Cloth, Side }
 import ./forces
 import ./grip
 import ./hand { Hand }
+import ./meaning { belongs_to, has_fallen, is_uncaught }
 import ./plane { Vec, at_most, distance, step_time, vec }
 import ./snagging
 import ./stalks { Stalk }
@@ -121,8 +122,8 @@ pub fn World.let_go(edit self) {
 pub fn World.step(edit self) -> List<Strand> {
   // A burr with no catches left, and no hand on it, feels nothing but its weight.
   claim every id in 0..@burrs.size {
-    if @is_picked(id) and @hand?.burr != id and not @catches.holds(id) {
-      identical(@burrs[id], (old @burrs[id]).moved(Push {}))
+    if @stalks[id] == :bare and @hand?.burr != id and is_uncaught(@catches.all, id) {
+      has_fallen(old @burrs[id], @burrs[id])
     }
   }
 
@@ -130,7 +131,7 @@ pub fn World.step(edit self) -> List<Strand> {
   claim every caught in old @catches.all {
     @catches.all.has(caught)
       or result.any(strand => strand.caught == caught and not strand.holds())
-      or any id in 0..@burrs.size { caught.involves(id) and (old @burrs[id]).is_lost() }
+      or any id in 0..@burrs.size { belongs_to(caught, id) and (old @burrs[id]).is_lost() }
   }
 
   @regrow()
@@ -152,7 +153,7 @@ fn World.regrow(edit self) {
 
   claim every caught in old @catches.all {
     @catches.all.has(caught)
-      or any id in 0..@burrs.size { caught.involves(id) and (old @burrs[id]).is_lost() }
+      or any id in 0..@burrs.size { belongs_to(caught, id) and (old @burrs[id]).is_lost() }
   }
 
   for id in 0..@burrs.size {
