@@ -23,6 +23,10 @@ pub fn holds(load: F64, angle: F64) -> Bool {
   claim if angle == 0.0 { result == (load <= 9000.0) }
   claim if 55.0 <= angle <= 180.0 { result == (load <= 1100.0) }
 
+  // In between, its strength falls evenly, give or take some rounding.
+  claim if 0.0 <= angle <= 55.0 and load <= 8999.99 - 7900.0 * angle / 55.0 { result }
+  claim if 0.0 <= angle <= 55.0 and load >= 9000.01 - 7900.0 * angle / 55.0 { not result }
+
   load <= strength(angle)
 }
 

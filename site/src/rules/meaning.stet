@@ -2,6 +2,11 @@
 // that one slip can't change both the code and what's claimed of it. Don't merge the two.
 import ./burr { Burr }
 import ./catches { Catch }
+import ./cloth { Cloth }
+import ./grip
+import ./plane { Vec, degrees_between, distance }
+import ./stalks { Stalk }
+import ./wool { Loop }
 
 // A catch belongs to the burr whose hook it is, and to the burr whose spine is hooked.
 pub spec fn belongs_to(caught: Catch, id: Int) -> Bool {
@@ -14,6 +19,49 @@ pub spec fn catches_of(all: [Catch], id: Int) -> [Catch] {
 
 pub spec fn is_uncaught(all: [Catch], id: Int) -> Bool {
   every caught in all { not belongs_to(caught, id) }
+}
+
+// The hook is on a burr that has left its stalk, and holds one of the sleeve's loops or another
+// such burr.
+pub spec fn is_real(caught: Catch, stalks: [Stalk], loop_count: Int) -> Bool {
+  is_bare(stalks, caught.hook.burr) and match caught.anchor {
+    :wool(index) => 0 <= index < loop_count
+    :spine(spine) => is_bare(stalks, spine.burr) and spine.burr != caught.hook.burr
+  }
+}
+
+pub spec fn is_bare(stalks: [Stalk], id: Int) -> Bool {
+  0 <= id < stalks.size and stalks[id] is :bare
+}
+
+pub spec fn hook_place(caught: Catch, burrs: [Burr]) -> Vec {
+  burrs[caught.hook.burr].tip(caught.hook.index)
+}
+
+pub spec fn anchor_place(caught: Catch, burrs: [Burr], loops: [Loop], sleeve: Cloth) -> Vec {
+  match caught.anchor {
+    :wool(index) => loops[index].root(sleeve)
+    :spine(spine) => burrs[spine.burr].waist(spine.index)
+  }
+}
+
+// A hook's load grows with how far its own fiber is stretched. A spine is stiffer than wool.
+pub spec fn load_on(caught: Catch, burrs: [Burr], loops: [Loop], sleeve: Cloth) -> F64 {
+  span = distance(hook_place(caught, burrs), anchor_place(caught, burrs, loops, sleeve))
+  match caught.anchor {
+    :wool(index) => max(span - loops[index].length(), 0.0) * 250.0
+    :spine(_) => max(span - 11.0, 0.0) * 900.0
+  }
+}
+
+// A hook's angle is the one between its own shank and its own fiber, whatever that's tied to.
+pub spec fn angle_of(caught: Catch, burrs: [Burr], loops: [Loop], sleeve: Cloth) -> F64 {
+  fiber = anchor_place(caught, burrs, loops, sleeve) - hook_place(caught, burrs)
+  degrees_between(burrs[caught.hook.burr].shank(caught.hook.index), fiber)
+}
+
+pub spec fn can_bear(caught: Catch, burrs: [Burr], loops: [Loop], sleeve: Cloth) -> Bool {
+  grip.holds(load_on(caught, burrs, loops, sleeve), angle_of(caught, burrs, loops, sleeve))
 }
 
 // One step of 1/480 s in which nothing acts on a burr but its weight of 850. It gains speed

@@ -34,6 +34,10 @@ pub fn snag_wool(
   edit rng: Rng,
 ) {
   claim every caught in old catches.all { catches.all.has(caught) }
+  claim every caught in catches.all {
+    (old catches.all).has(caught)
+      or (caught.hook.burr == id and caught.anchor is :wool(index) and 0 <= index < loops.size)
+  }
 
   bearing = sleeve.bearing(body.position) else return
   if not (deepest < bearing.height < highest) { return }
@@ -62,6 +66,10 @@ pub fn snag_burr(
   edit rng: Rng,
 ) {
   claim every caught in old catches.all { catches.all.has(caught) }
+  claim every caught in catches.all {
+    (old catches.all).has(caught)
+      or (caught.hook.burr == id and caught.anchor is :spine(spine) and spine.burr == other)
+  }
 
   gap = burrs[other].position - burrs[id].position
   if not (closest < gap.length() < 2.0 * reach) { return }

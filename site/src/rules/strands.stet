@@ -3,6 +3,7 @@ import ./burr { Burr }
 import ./catches { Catch }
 import ./cloth { Cloth }
 import ./grip
+import ./meaning
 import ./plane { Vec, degrees_between, distance }
 import ./wool { Loop }
 
@@ -17,6 +18,10 @@ pub data Strand { caught: Catch, tip: Vec, root: Vec, load: F64, angle: F64 }
 // A strand's load and angle come from its own two ends, and from no other strand.
 pub fn measure(caught: Catch, burrs: [Burr], loops: [Loop], sleeve: Cloth) -> Strand {
   claim result.caught == caught
+  claim identical(result.tip, meaning.hook_place(caught, burrs))
+  claim identical(result.root, meaning.anchor_place(caught, burrs, loops, sleeve))
+  claim identical(result.load, meaning.load_on(caught, burrs, loops, sleeve))
+  claim identical(result.angle, meaning.angle_of(caught, burrs, loops, sleeve))
 
   (root, slack, stiffness) = match caught.anchor {
     :wool(index) => (loops[index].root(sleeve), loops[index].length(), wool_stiffness)

@@ -30,6 +30,31 @@ test "the same stretch holds along the shank, and slips across it" {
   expect along.holds() and not across.holds()
 }
 
+// The same hook, holding a spine that points left, with its tip at this offset from the waist.
+fn tangle_at(offset: Vec) -> Strand {
+  held = Burr { position: vec(119.84, 200.0), angle: tau / 2.0 }
+  hanging = Burr { position: vec(100.0, 200.0) + offset - vec(0.0, 32.0), angle: tau / 4.0 }
+  anchor = Spine { burr: 0, index: 0 }
+  caught = Catch { hook: Spine { burr: 1, index: 0 }, anchor: :spine(anchor) }
+  measure(caught, [held, hanging], [], Cloth())
+}
+
+test "a hook on another burr's spine goes by its own angle too" {
+  (offset, load, angle, is_held) = each(
+    (vec(0.0, -10.0), 0.0, 0.0, true),
+    (vec(0.0, -15.0), 3600.0, 0.0, true),
+    (vec(9.0, -12.0), 3600.0, 36.87, true),
+    (vec(-12.0, -9.0), 3600.0, 53.13, false),
+    (vec(15.0, 0.0), 3600.0, 90.0, false),
+    (vec(0.0, 15.0), 3600.0, 180.0, false),
+    (vec(0.0, -22.0), 9900.0, 0.0, false),
+  )
+
+  strand = tangle_at(offset)
+  expect strand.load.is_near(load, 1e-6) and strand.angle.is_near(angle, 0.01)
+  expect strand.holds() == is_held
+}
+
 test "a loop that has been pulled stands up and is longer, but only up to a point" {
   var teased = lone_loop
   expect not teased.is_standing()

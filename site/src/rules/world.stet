@@ -6,7 +6,7 @@ import ./cloth { Cloth, Side }
 import ./forces
 import ./grip
 import ./hand { Hand }
-import ./meaning { belongs_to, has_fallen, is_uncaught }
+import ./meaning { belongs_to, can_bear, has_fallen, is_real, is_uncaught }
 import ./plane { Vec, at_most, distance, step_time, vec }
 import ./snagging
 import ./stalks { Stalk }
@@ -26,6 +26,8 @@ pub type World {
   pub readonly time: F64 = 0.0,
   rng: Rng,
 }
+  claim @stalks.size == @burrs.size
+  claim every caught in @catches.all { is_real(caught, @stalks, @loops.size) }
 
 pub fn World.new(seed: Int) -> World {
   var rng = random.new(seed)
@@ -127,6 +129,14 @@ pub fn World.step(edit self) -> List<Strand> {
     }
   }
 
+  // No hook lasts through a step that it began overloaded, even one that has only just caught.
+  claim every caught in @catches.all { can_bear(caught, old @burrs, old @loops, old @sleeve) }
+
+  // Only an overloaded hook is reported as letting go.
+  claim every strand in result {
+    not can_bear(strand.caught, old @burrs, old @loops, old @sleeve)
+  }
+
   // No catch just vanishes. Either its hook lets go, or its burr has fallen out of the world.
   claim every caught in old @catches.all {
     @catches.all.has(caught)
@@ -137,6 +147,13 @@ pub fn World.step(edit self) -> List<Strand> {
   @regrow()
   @move_hand()
   @snag()
+
+  // So far only burrs that grew again have moved, and those have no catches.
+  prove every caught in @catches.all {
+    can_bear(caught, @burrs, @loops, @sleeve)
+      == can_bear(caught, old @burrs, old @loops, old @sleeve)
+  }
+
   slipped = @release_overloaded()
   @tease_loops(slipped)
   @move_burrs(@gather_pushes())
@@ -146,6 +163,7 @@ pub fn World.step(edit self) -> List<Strand> {
 }
 
 fn World.regrow(edit self) {
+  claim identical(self, World { ..old self, burrs: @burrs, stalks: @stalks, catches: @catches })
   claim @burrs.size == old @burrs.size
   claim every id in 0..@burrs.size {
     if @is_picked(id) { identical(@burrs[id], old @burrs[id]) }
@@ -167,6 +185,8 @@ fn World.regrow(edit self) {
 }
 
 fn World.move_hand(edit self) {
+  claim identical(self, World { ..old self, hand: @hand })
+
   id = @hand?.burr else return
   footing = @footing(id)
   if edit @hand is some(fingers) { fingers.follow(@burrs[id], footing) }
@@ -187,10 +207,20 @@ fn World.snag(edit self) {
 }
 
 fn World.release_overloaded(edit self) -> List<Strand> {
+  claim identical(self, World { ..old self, catches: @catches })
+  claim every caught in @catches.all { (old @catches.all).has(caught) }
+
   // Each hook stays or goes by its own load and angle, whatever the others do.
   claim every caught in old @catches.all {
-    own = strands.measure(caught, @burrs, @loops, @sleeve)
-    @catches.all.has(caught) == grip.holds(own.load, own.angle)
+    @catches.all.has(caught) == can_bear(caught, @burrs, @loops, @sleeve)
+  }
+
+  claim every caught in old @catches.all {
+    @catches.all.has(caught) or result.any(strand => strand.caught == caught and not strand.holds())
+  }
+
+  claim every strand in result {
+    (old @catches.all).has(strand.caught) and not can_bear(strand.caught, @burrs, @loops, @sleeve)
   }
 
   slipped = @strands().filter(strand => not strand.holds())
@@ -199,6 +229,8 @@ fn World.release_overloaded(edit self) -> List<Strand> {
 }
 
 fn World.tease_loops(edit self, slipped: [Strand]) {
+  claim identical(self, World { ..old self, loops: @loops })
+
   for strand in slipped {
     if strand.caught.anchor is :wool(index) { @loops[index].tease(strand.load, @time) }
   }

@@ -1,3 +1,4 @@
+import ./catches { Catch }
 import ./helpers { after_throw, from_above, from_below, run }
 
 test "nothing falls off the hedge by itself" {
@@ -23,4 +24,77 @@ test "a burr that's thrown past the cuff is lost, and grows again" {
   run(edit scene, 4s)
   expect scene.stalks[11] == :bearing(1.0)
   expect scene.burrs[11].position == stalks.places[11]
+}
+
+// The claims share the program's geometry, so this model works it out again in another way.
+// `share` goes from 0 at the burr's center to 1 at the hook.
+fn along_spine(body: Burr, index: Int, share: F64) -> Vec {
+  unturned = burr.tips[index]
+  angle = body.angle + unturned.y.atan2(unturned.x)
+  body.position + vec(angle.cos(), angle.sin()) * (unturned.length() * share)
+}
+
+data Verdict { caught: Catch, load: F64, stays: Bool }
+
+fn judge(scene: World, caught: Catch) -> Verdict {
+  body = scene.burrs[caught.hook.burr]
+  tip = along_spine(body, caught.hook.index, 1.0)
+  (root, slack, stiffness) = match caught.anchor {
+    :spine(spine) => (along_spine(scene.burrs[spine.burr], spine.index, 0.62), 11.0, 900.0)
+    :wool(index) => {
+      fiber = scene.loops[index]
+      sunk = vec(0.0, if fiber.spot.side == :top { fiber.depth } else { -fiber.depth })
+      (scene.sleeve.place(fiber.spot) + sunk, fiber.knitted_length + 13.0 * fiber.fuzz, 250.0)
+    }
+  }
+
+  load = ((root - tip).length() - slack) * stiffness
+  cosine = (root - tip).normalize_or_zero().dot((tip - body.position).normalize_or_zero())
+  angle = cosine.clamp(-1.0, 1.0).acos().to_degrees()
+  Verdict { caught, load, stays: load <= max(9000.0 - 7900.0 * angle / 55.0, 1100.0) }
+}
+
+// Runs for this many steps, checks each against the model, and returns the hooks that let go.
+fn run_beside_model(edit scene: World, steps: Int) -> List<Verdict> {
+  var gone = List<Verdict>()
+  for _ in 0..steps {
+    lost = scene.ids().filter(id => scene.burrs[id].position.y > 1100.0)
+    verdicts = scene.catches.all.map(caught => judge(scene, caught))
+    slipped = scene.step().map(strand => strand.caught)
+    for verdict in verdicts {
+      caught = verdict.caught
+      is_lost = lost.has(caught.hook.burr) or (caught.anchor is :spine(it) and lost.has(it.burr))
+      expect scene.catches.all.has(caught) == (verdict.stays and not is_lost)
+      expect slipped.has(caught) == (not verdict.stays and not is_lost)
+      if slipped.has(caught) { gone.push(verdict) }
+    }
+  }
+
+  gone
+}
+
+test "as clumps are made and torn apart, each hook goes just when the model says" {
+  set_time_limit(120s)
+  var untouched = List<Verdict>(), torn = List<Verdict>()
+  for seed in 0..3 {
+    var scene = World(seed)
+    for id in 0..8 {
+      scene.throw(id, vec(780.0, 400.0))
+      untouched.append(run_beside_model(edit scene, 150))
+    }
+
+    for id in 0..4 {
+      start = scene.burrs[id].position
+      scene.grab(id, start)
+      scene.drag(start + vec(60.0, if start.y < 400.0 { -200.0 } else { 200.0 }))
+      torn.append(run_beside_model(edit scene, 400))
+      scene.let_go()
+    }
+  }
+
+  // Wool and spines both slipped, by hand and by themselves, under loads that only an angle frees.
+  for gone in [untouched, torn] {
+    expect gone.any(it => it.caught.is_in_wool() and it.load < 9000.0)
+    expect gone.any(it => not it.caught.is_in_wool() and it.load < 9000.0)
+  }
 }
