@@ -229,6 +229,24 @@ test "a touch that's interrupted lets go, and the next one works" {
   expect figure(tab, "stuck") == 4
 }
 
+test "when the window loses the focus, the burr is dropped and the pointer stops steering it" {
+  tab = open_page()
+  for id in [0, 4] {
+    held_at = stalks.places[id] + vec(0.0, 60.0)
+    drag(tab, stalks.places[id], vec(0.0, 60.0))
+    expect tab.count(css("#stage.holding")) == 1 and shows_burr(tab, held_at)
+
+    // Hiding the tab blurs its window. The pointer's button stays down.
+    tab.hide()
+    tab.show()
+    expect tab.count(css("#stage.holding")) == 0
+    point_at(tab, vec(held_at.x, 480.0))
+    wait(700ms)
+    expect figure(tab, "stuck") == 3 and not shows_burr(tab, held_at)
+    tab.pointer_up()
+  }
+}
+
 test "on a phone, the stage and the lens are both in sight, and the burrs are where they were" {
   tab = open_page()
   tab.resize(390, 800)

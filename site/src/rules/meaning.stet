@@ -64,6 +64,12 @@ pub spec fn can_bear(caught: Catch, burrs: [Burr], loops: [Loop], sleeve: Cloth)
   grip.holds(load_on(caught, burrs, loops, sleeve), angle_of(caught, burrs, loops, sleeve))
 }
 
+pub spec fn is_below_the_world(body: Burr) -> Bool { body.position.y > 1100.0 }
+
+pub spec fn is_on_a_lost_burr(caught: Catch, burrs: [Burr]) -> Bool {
+  any id in 0..burrs.size { belongs_to(caught, id) and is_below_the_world(burrs[id]) }
+}
+
 // One step of 1/480 s in which nothing acts on a burr but its weight of 850. It gains speed
 // straight down, goes where that speed takes it, and keeps its spin.
 pub spec fn has_fallen(before: Burr, after: Burr) -> Bool {

@@ -36,6 +36,11 @@ pub type Play {
   unspent_time: F64 = 0.0,
   rng: Rng,
 }
+  // The hand has the chosen burr during a drag or a move, and is empty at all other times.
+  claim match @control {
+    :dragging(_) | :performing(_) => @scene.hand?.burr == @chosen
+    :idle | :looking(_) => @scene.hand is none
+  }
 
 // Three burrs are already in the air, so that there's something to pull from the start.
 pub fn Play.new(seed: Int) -> Play {
@@ -125,12 +130,14 @@ pub fn Play.pointer_down(edit self, pointer: Int, point: Vec, radius: F64) {
     return
   }
 
-  @control = :dragging(Drag { pointer, start: point, would_throw: not @scene.is_picked(id) })
   @choose(id)
+  @control = :dragging(Drag { pointer, start: point, would_throw: not @scene.is_picked(id) })
   @scene.grab(id, point)
 }
 
 fn Play.choose(edit self, id: Int) {
+  proved require @scene.hand is none
+
   if not @scene.is_picked(id) { @last_picked = id }
   @chosen = id
   @lens.follow_burr()
@@ -145,6 +152,9 @@ pub fn Play.pointer_move(edit self, pointer: Int, point: Vec) {
 }
 
 pub fn Play.pointer_up(edit self, pointer: Int) {
+  // Lifting the pointer that's dragging a burr always lets go of it.
+  claim if old @control is :dragging(held) and held.pointer == pointer { @scene.hand is none }
+
   if @control == :looking(pointer) { @control = :idle }
   :dragging(drag) = @control else return
   if drag.pointer != pointer { return }
@@ -172,8 +182,8 @@ pub fn Play.perform(edit self, move: Move) {
   start = @scene.burrs[id].position
   @interrupt()
   @choose(id)
-  @scene.grab(id, start)
   @control = :performing(Gesture(move, start, side, @way_to_roll(start)))
+  @scene.grab(id, start)
 }
 
 // A burr is rolled to the right, unless it would run into another there.
@@ -183,6 +193,8 @@ fn Play.way_to_roll(self, start: Vec) -> F64 {
 
 // Ends whatever the hand is doing, and leaves the burr where it is.
 pub fn Play.interrupt(edit self) {
+  claim @scene.hand is none
+
   @control = :idle
   @scene.let_go()
 }

@@ -46,6 +46,23 @@ test "a burr that's dropped, or whose drag is interrupted, falls and isn't throw
   expect play.scene.is_free(0) and play.scene.burrs[0].velocity.y > 0.19 * burr.gravity.y
 }
 
+test "a burr that's pulled off and let go follows a parabola by the clock" {
+  var play = settled()
+  start = play.scene.burrs[3].position
+  play.pointer_down(mouse, start, 40.0)
+  play.pointer_move(mouse, start - vec(0.0, 200.0))
+  play.advance(2.0)
+  play.pointer_move(mouse, start - vec(400.0, 300.0))
+  play.advance(0.03)
+  play.pointer_up(mouse)
+
+  thrown = copy play.scene.burrs[3]
+  expect thrown.velocity.x < -100.0 and thrown.velocity.y < -20.0
+  for _ in 0..15 { play.advance(1.0 / 60.0) }
+  expected = thrown.position + thrown.velocity * 0.25 + vec(0.0, 850.0 * 0.25 * 0.25 / 2.0)
+  expect distance(play.scene.burrs[3].position, expected) < 0.5
+}
+
 test "a second finger can't take, move or drop what the first is holding" {
   var play = settled()
   take_from_stalk(edit play, 0)

@@ -6,7 +6,9 @@ import ./cloth { Cloth, Side }
 import ./forces
 import ./grip
 import ./hand { Hand }
-import ./meaning { belongs_to, can_bear, has_fallen, is_real, is_uncaught }
+import ./meaning {
+  can_bear, has_fallen, is_bare, is_below_the_world, is_on_a_lost_burr, is_real, is_uncaught,
+}
 import ./plane { Vec, at_most, distance, step_time, vec }
 import ./snagging
 import ./stalks { Stalk }
@@ -27,6 +29,11 @@ pub type World {
   rng: Rng,
 }
   claim @stalks.size == @burrs.size
+  // A burr that's said to be on its stalk really is there, and not hanging in the air.
+  claim every id in 0..@burrs.size {
+    is_bare(@stalks, id) or identical(some(@burrs[id].position), stalks.places.get(id))
+  }
+  claim if @hand is some(fingers) { is_bare(@stalks, fingers.burr) }
   claim every caught in @catches.all { is_real(caught, @stalks, @loops.size) }
 
 pub fn World.new(seed: Int) -> World {
@@ -96,6 +103,8 @@ pub fn World.strands(self) -> List<Strand> {
 
 // Throws a burr that nothing is holding, on an arc that passes through the target.
 pub fn World.throw(edit self, id: Int, target: Vec) {
+  claim identical(@catches, old @catches) and identical(@hand, old @hand)
+
   if @catches.holds(id) or @holder(id) is not none { return }
   flight_time = 0.36
   @stalks[id] = :bare
@@ -106,15 +115,21 @@ pub fn World.throw(edit self, id: Int, target: Vec) {
 
 // Takes hold of a burr at this point, and picks it if it's still on its stalk.
 pub fn World.grab(edit self, id: Int, point: Vec) {
+  claim identical(@catches, old @catches) and @hand?.burr == id
+
   @stalks[id] = :bare
   @hand = Hand(id, @burrs[id], point)
 }
 
 pub fn World.drag(edit self, point: Vec) {
+  claim identical(@catches, old @catches) and @hand?.burr == old @hand?.burr
+
   if edit @hand is some(fingers) { fingers.aim(point) }
 }
 
 pub fn World.let_go(edit self) {
+  claim identical(@catches, old @catches) and @hand is none
+
   fingers = @hand.take() else return
   edit body = @burrs[fingers.burr]
   body.velocity = at_most(body.velocity, fastest_throw)
@@ -124,10 +139,17 @@ pub fn World.let_go(edit self) {
 pub fn World.step(edit self) -> List<Strand> {
   // A burr with no catches left, and no hand on it, feels nothing but its weight.
   claim every id in 0..@burrs.size {
-    if @stalks[id] == :bare and @hand?.burr != id and is_uncaught(@catches.all, id) {
+    if is_bare(@stalks, id) and @hand?.burr != id and is_uncaught(@catches.all, id) {
       has_fallen(old @burrs[id], @burrs[id])
     }
   }
+
+  // It's only put back on its stalk once it has fallen out of the world.
+  claim every id in 0..@burrs.size {
+    if is_bare(old @stalks, id) { is_bare(@stalks, id) or is_below_the_world(old @burrs[id]) }
+  }
+
+  claim @hand?.burr == old @hand?.burr
 
   // No hook lasts through a step that it began overloaded, even one that has only just caught.
   claim every caught in @catches.all { can_bear(caught, old @burrs, old @loops, old @sleeve) }
@@ -141,7 +163,7 @@ pub fn World.step(edit self) -> List<Strand> {
   claim every caught in old @catches.all {
     @catches.all.has(caught)
       or result.any(strand => strand.caught == caught and not strand.holds())
-      or any id in 0..@burrs.size { belongs_to(caught, id) and (old @burrs[id]).is_lost() }
+      or is_on_a_lost_burr(caught, old @burrs)
   }
 
   @regrow()
@@ -169,9 +191,12 @@ fn World.regrow(edit self) {
     if @is_picked(id) { identical(@burrs[id], old @burrs[id]) }
   }
 
+  claim every id in 0..@burrs.size {
+    if is_bare(old @stalks, id) { is_bare(@stalks, id) or is_below_the_world(old @burrs[id]) }
+  }
+
   claim every caught in old @catches.all {
-    @catches.all.has(caught)
-      or any id in 0..@burrs.size { belongs_to(caught, id) and (old @burrs[id]).is_lost() }
+    @catches.all.has(caught) or is_on_a_lost_burr(caught, old @burrs)
   }
 
   for id in 0..@burrs.size {
@@ -186,6 +211,7 @@ fn World.regrow(edit self) {
 
 fn World.move_hand(edit self) {
   claim identical(self, World { ..old self, hand: @hand })
+  claim @hand?.burr == old @hand?.burr
 
   id = @hand?.burr else return
   footing = @footing(id)
