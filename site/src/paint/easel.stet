@@ -1,6 +1,7 @@
 // An easel is a canvas on the page, with the pictures that were painted to suit its size.
 import browser
 import ../rules/camera { Camera, framing }
+import ../rules/meaning { catches_of }
 import ../rules/plane { Vec, vec }
 import ../rules/play { Play }
 import ./brushes { Pen, look_through, sheet }
@@ -51,6 +52,10 @@ fn set_up(canvas: HTMLCanvasElement, backdrop: Pen, scale: F64) -> Easel {
 pub fn Easel.fits(self) -> Bool { @size == pixel_size(@pen.canvas) }
 
 pub fn Easel.paint_stage(self, sitting: Play) {
+  // A frame has as many beads as the page counts, and a strand for every catch.
+  claim fibers.paint_bead.calls.size == catches_of(sitting.scene.catches.all, sitting.chosen).size
+  claim fibers.paint_strand.calls.size == sitting.scene.catches.all.size
+
   camera = framing(@size)
   @clear(camera)
   @paint_scene(camera, sitting)
@@ -59,6 +64,9 @@ pub fn Easel.paint_stage(self, sitting: Play) {
 }
 
 pub fn Easel.paint_lens(self, sitting: Play) {
+  claim fibers.paint_bead.calls.size == catches_of(sitting.scene.catches.all, sitting.chosen).size
+  claim fibers.paint_strand.calls.size == sitting.scene.catches.all.size
+
   camera = sitting.lens.camera(@size)
   @clear(camera)
   mitten.paint_mitten(@pen)
@@ -72,6 +80,11 @@ fn Easel.clear(self, camera: Camera) {
 }
 
 fn Easel.paint_scene(self, camera: Camera, sitting: Play) {
+  // The beads go on the chosen burr's catches, and on no others.
+  claim before fibers.paint_beads(_, _, counted) {
+    counted.map(strand => strand.caught) == catches_of(sitting.scene.catches.all, sitting.chosen)
+  }
+
   knit.paint_sleeve(@pen, camera, sitting.scene.sleeve, @swatch)
   fibers.paint_nap(@pen, camera, sitting.scene)
   burrs.paint_burrs(@pen, camera, sitting.scene, @burr)

@@ -53,19 +53,36 @@ fn trace_loop(pen: Pen, fiber: Loop, root: Vec, normal: Vec, now: F64) {
 }
 
 pub fn paint_strands(pen: Pen, camera: Camera, scene: World) {
-  for strand in scene.strands() {
-    match strand.caught.anchor {
-      :wool(index) => paint_stretched_loop(pen, camera, strand, scene.loops[index])
-      :spine(_) => curve(pen, strand.root, strand.root, strand.tip, "#ffe9b0", 0.7)
-    }
+  // Each catch is painted once, in order.
+  claim paint_strand.calls.size == scene.catches.all.size
+  claim before paint_strand(_, _, strand, _) {
+    scene.catches.all.get(paint_strand.calls.size) == strand.caught
+  }
+
+  for strand in scene.strands() { paint_strand(pen, camera, strand, scene.loops) }
+}
+
+pub fn paint_strand(pen: Pen, camera: Camera, strand: Strand, loops: [Loop]) {
+  match strand.caught.anchor {
+    :wool(index) => paint_stretched_loop(pen, camera, strand, loops[index])
+    :spine(_) => curve(pen, strand.root, strand.root, strand.tip, "#ffe9b0", 0.7)
   }
 }
 
 // A bead marks each catch that the page counts.
 pub fn paint_beads(pen: Pen, camera: Camera, counted: [Strand]) {
+  claim paint_bead.calls.size == counted.size
+  claim before paint_bead(_, strand, _) {
+    identical(counted.get(paint_bead.calls.size), some(strand))
+  }
+
   radius = max(0.85, 1.8 / camera.scale)
   for strand in counted { disc(pen, strand.tip, radius * 1.35, "rgb(40 6 16 / 0.6)") }
-  for strand in counted { disc(pen, strand.tip, radius, bead_color) }
+  for strand in counted { paint_bead(pen, strand, radius) }
+}
+
+pub fn paint_bead(pen: Pen, strand: Strand, radius: F64) {
+  disc(pen, strand.tip, radius, bead_color)
 }
 
 // The loop's two legs bow apart while it's slack, and it goes from blue to white as it strains.
