@@ -1,33 +1,14 @@
-import test_tabs { BrowserTab, TestColor, css, open_blank_tab, wait }
+import test_tabs { BrowserTab, TestColor, css, wait }
+import ./helpers { figure, on_stage, open_page, point_at }
 import ./rules/burr
-import ./rules/camera { framing }
 import ./rules/plane { Vec, distance, vec }
 import ./rules/play { Play }
 import ./rules/stalks
 
 with test_tabs
 
-// The page, once its three opening burrs have landed.
-fn open_page() -> BrowserTab {
-  tab = open_blank_tab()
-  tab.visit("/")
-  tab.set_frame_rate(10)
-  wait(1500ms)
-  tab
-}
-
 // This is roughly where the opening burr that's chosen comes to rest.
 const top_burr = vec(648.0, 282.0)
-
-fn on_stage(tab: BrowserTab, point: Vec) -> Vec {
-  box = tab.bounding_box(css("#stage"))
-  framing(vec(box.width, box.height)).to_pixel(point)
-}
-
-fn point_at(tab: BrowserTab, point: Vec) {
-  pixel = on_stage(tab, point)
-  tab.point_at(css("#stage"), pixel.x, pixel.y)
-}
 
 // Leaves the pointer's button down.
 fn drag(tab: BrowserTab, from: Vec, by: Vec) {
@@ -47,10 +28,6 @@ fn shows_burr(tab: BrowserTab, point: Vec) -> Bool {
     color = color_of(tab, point + offset)
     color.r > color.g > color.b and color.r > 50
   })
-}
-
-fn figure(tab: BrowserTab, id: Str) -> Int {
-  tab.texts(css("#{id}"))[0].to_int() else panic("a figure is a whole number")
 }
 
 test "the page opens on a blue sleeve with three burrs on it" {

@@ -1,0 +1,26 @@
+import test_tabs { BrowserTab, css, open_blank_tab, wait }
+import ./rules/camera { framing }
+import ./rules/plane { Vec, vec }
+
+// The page, once its three opening burrs have landed.
+pub fn open_page() -> BrowserTab {
+  tab = open_blank_tab()
+  tab.visit("/")
+  tab.set_frame_rate(10)
+  wait(1500ms)
+  tab
+}
+
+pub fn on_stage(tab: BrowserTab, point: Vec) -> Vec {
+  box = tab.bounding_box(css("#stage"))
+  framing(vec(box.width, box.height)).to_pixel(point)
+}
+
+pub fn point_at(tab: BrowserTab, point: Vec) {
+  pixel = on_stage(tab, point)
+  tab.point_at(css("#stage"), pixel.x, pixel.y)
+}
+
+pub fn figure(tab: BrowserTab, id: Str) -> Int {
+  tab.texts(css("#{id}"))[0].to_int() else panic("a figure is a whole number")
+}

@@ -1,0 +1,190 @@
+// These read the canvases' pixels. A twin outside the page is given the same input and the same
+// frames, and so knows where each hook and loop should be.
+import test_tabs { BrowserTab, TestColor, css, wait }
+import ./helpers { figure, open_page, point_at }
+import ./rules/burr
+import ./rules/camera { Camera, framing }
+import ./rules/catches { Catch }
+import ./rules/plane { Vec, distance, quarter_turn, vec }
+import ./rules/play { Play }
+import ./rules/strands { Strand }
+
+with test_tabs
+
+type Pair { tab: BrowserTab, twin: Play, stage: Camera, lens_size: Vec }
+
+fn Pair.new() -> Pair {
+  var twin = Play(1)
+  twin.advance(1.5)
+  tab = open_page()
+  (stage, lens) = (tab.bounding_box(css("#stage")), tab.bounding_box(css("#lens")))
+  Pair {
+    tab,
+    twin,
+    stage: framing(vec(stage.width, stage.height)),
+    lens_size: vec(lens.width, lens.height),
+  }
+}
+
+// A frame is a tenth of a second.
+fn Pair.run(edit self, frames: Int) {
+  for _ in 0..frames {
+    wait(100ms)
+    @twin.advance(0.1)
+  }
+}
+
+fn Pair.throw(edit self) {
+  @tab.press("t")
+  @twin.throw_next()
+  @run(6)
+}
+
+fn Pair.begin_pull(edit self) {
+  @tab.press("s")
+  @twin.perform(:pull)
+}
+
+fn Pair.choose(edit self, id: Int) {
+  place = @twin.scene.burrs[id].position
+  point_at(@tab, place)
+  @tab.pointer_down()
+  @tab.pointer_up()
+  @twin.pointer_down(1, place, 40.0)
+  @twin.pointer_up(1)
+
+  // A test's pointer gives the page a frame in which no time passes, and the lens jumps in it.
+  @twin.advance(0.0)
+  @run(2)
+}
+
+fn Pair.in_lens(self, point: Vec) -> TestColor {
+  pixel = @twin.lens.camera(@lens_size).to_pixel(point)
+  @tab.color_at(css("#lens"), pixel.x, pixel.y)
+}
+
+fn Pair.on_stage(self, point: Vec) -> TestColor {
+  pixel = @stage.to_pixel(point)
+  @tab.color_at(css("#stage"), pixel.x, pixel.y)
+}
+
+fn Pair.stage_shows(self, point: Vec) -> Bool { @stage.sees(point, -1.0) }
+
+// The canvas is square, but only a circle of it shows.
+fn Pair.lens_shows(self, point: Vec, margin: F64 = 1.0) -> Bool {
+  distance(point, @twin.lens.center) < @twin.lens.radius - margin
+}
+
+fn is_hooked_to(caught: Catch, id: Int) -> Bool {
+  caught.anchor is :spine(spine) and spine.burr == id
+}
+
+fn Pair.counted(self) -> List<Catch> {
+  id = @twin.chosen
+  @twin.scene.catches.all.filter(caught => caught.hook.burr == id or is_hooked_to(caught, id))
+}
+
+fn is_pink(color: TestColor) -> Bool { color.r > 200 and color.g < 110 and color.b > color.g + 20 }
+
+// Both canvases have a bead on each hook that's counted, and on no other hook of these burrs.
+fn Pair.expect_beads(self, ids: [Int]) {
+  scene = @twin.scene
+  beads = @counted().map(caught => scene.burrs[caught.hook.burr].tip(caught.hook.index))
+  expect figure(@tab, "catches") == beads.size
+  for bead in beads {
+    expect @lens_shows(bead) and is_pink(@in_lens(bead))
+    if @stage_shows(bead) { expect is_pink(@on_stage(bead)) }
+  }
+
+  for id in ids {
+    for index in 0..burr.spine_count {
+      tip = scene.burrs[id].tip(index)
+
+      // A bead's radius is about 1 in the lens and 2 on the stage, so it may cover another hook.
+      clearance = beads.map(bead => distance(bead, tip)).min() else 99.0
+      if clearance > 1.5 and @lens_shows(tip) { expect not is_pink(@in_lens(tip)) }
+      if clearance > 3.0 and @stage_shows(tip) { expect not is_pink(@on_stage(tip)) }
+    }
+  }
+}
+
+// Whether the lens has this color near the middle of a strand, and no further than `bow` from it.
+fn Pair.draws(self, strand: Strand, bow: F64, is_its_color: fn(TestColor) -> Bool) -> Bool {
+  aside = quarter_turn((strand.tip - strand.root).normalize_or_zero())
+  [0.5, 0.45, 0.55, 0.4, 0.6].any(share => {
+    middle = strand.tip.mix(strand.root, share)
+    steps = (bow * 4.0).to_int_clamped()
+    for step in -steps..=steps {
+      if is_its_color(@in_lens(middle + aside * (F64(step) / 4.0))) { return true }
+    }
+
+    false
+  })
+}
+
+fn is_straw(color: TestColor) -> Bool {
+  color.r >= 250 and 228 <= color.g <= 238 and 168 <= color.b <= 184
+}
+
+fn is_caught_wool(color: TestColor) -> Bool { color.b > 230 and color.g > 190 and color.r > 110 }
+
+// Each strand in the lens is drawn, whichever burr it's on, unless it's short enough for its bead
+// to hide. Returns those that were seen.
+fn Pair.expect_strands(self) -> List<Strand> {
+  seen = @twin.scene.strands().filter(strand => {
+    distance(strand.tip, strand.root) > 4.0 and @lens_shows(strand.tip) and @lens_shows(strand.root)
+  })
+
+  for strand in seen {
+    if strand.caught.is_in_wool() {
+      expect @draws(strand, 5.0, is_caught_wool)
+    } else {
+      expect @draws(strand, 0.0, is_straw)
+    }
+  }
+
+  seen
+}
+
+// One burr is thrown at the underside of the sleeve, beside burr 6, and a second hangs from it.
+fn hanging_clump() -> Pair {
+  var pair = Pair()
+  pair.throw()
+  pair.throw()
+  expect pair.twin.scene.catches.clump_of(2) == [2, 11]
+  pair
+}
+
+test "in a clump, the beads are on the chosen burr's catches, and every strand is drawn" {
+  set_time_limit(120s)
+  var pair = hanging_clump()
+  var seen = List<Strand>()
+  for id in [6, 11, 2] {
+    pair.choose(id)
+    pair.expect_beads([2, 3, 6, 11, 12])
+    seen.append(pair.expect_strands())
+  }
+
+  // That took in every kind of catch, and slack strands as well as taut ones.
+  counted = pair.counted()
+  expect counted.any(it => it.is_in_wool()) and counted.any(it => is_hooked_to(it, 2))
+  expect counted.any(it => it.hook.burr == 2 and not it.is_in_wool())
+  for is_in_wool in [true, false] {
+    loads = seen.filter(it => it.caught.is_in_wool() == is_in_wool).map(it => it.load)
+    expect loads.has(0.0) and loads.any(load => load > 0.0)
+  }
+}
+
+test "the count and the beads agree in every frame while a burr is torn from a clump" {
+  set_time_limit(120s)
+  var pair = hanging_clump()
+  var counts = Set<Int>()
+  pair.begin_pull()
+  for _ in 0..20 {
+    pair.run(1)
+    pair.expect_beads([2, 11])
+    counts.add(pair.counted().size)
+  }
+
+  expect counts.size >= 3 and counts.has(0)
+}
