@@ -1,11 +1,12 @@
 // These read the canvases' pixels. A twin outside the page is given the same input and the same
 // frames, and so knows where each hook and loop should be.
+import math { pi }
 import test_tabs { BrowserTab, TestColor, css, wait }
 import ./helpers { figure, open_page, point_at }
 import ./rules/burr
 import ./rules/camera { Camera, framing }
 import ./rules/catches { Catch }
-import ./rules/plane { Vec, distance, quarter_turn, vec }
+import ./rules/plane { Vec, distance, heading, quarter_turn, vec }
 import ./rules/play { Play }
 import ./rules/strands { Strand }
 
@@ -187,4 +188,43 @@ test "the count and the beads agree in every frame while a burr is torn from a c
   }
 
   expect counts.size >= 3 and counts.has(0)
+}
+
+// Standing fuzz is a cold white, which no yarn or burr is.
+fn is_fuzz(color: TestColor) -> Bool { color.r > 175 and color.b > color.g > color.r }
+
+// Whether the lens has fuzz at this distance from a loop's root, within 60 degrees of straight up.
+fn Pair.has_fuzz_at(self, root: Vec, height: F64) -> Bool {
+  steps = (height * 6.0).to_int_clamped()
+  for step in -steps..=steps {
+    if is_fuzz(@in_lens(root + heading(pi * (F64(step) / F64(steps) / 3.0 - 0.5)) * height)) {
+      return true
+    }
+  }
+
+  false
+}
+
+test "the lens shows each loop that was pulled standing at its full height, and no others" {
+  set_time_limit(120s)
+  var pair = Pair()
+  pulled = pair.counted().filter_map(it => if it.anchor is :wool(index) { index } else { none })
+  pair.begin_pull()
+  pair.run(35)
+
+  scene = pair.twin.scene
+  standing = scene.loops.filter(fiber => fiber.fuzz > 0.0)
+  expect figure(pair.tab, "standing") == standing.size and pulled.size == 7
+  for index in pulled {
+    (root, length) = (scene.loops[index].root(scene.sleeve), scene.loops[index].length())
+    expect length > scene.loops[index].knitted_length and pair.lens_shows(root)
+    for share in [0.15, 0.5, 0.95] { expect pair.has_fuzz_at(root, share * length) }
+  }
+
+  untouched = scene.loops.map(fiber => fiber.root(scene.sleeve)).filter(root => {
+    pair.lens_shows(root, margin: 4.0)
+      and standing.all(fiber => distance(fiber.root(scene.sleeve), root) > 8.0)
+  })
+
+  expect untouched.size >= 5 and untouched.all(root => not pair.has_fuzz_at(root, 2.0))
 }

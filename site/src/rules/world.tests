@@ -98,3 +98,24 @@ test "as clumps are made and torn apart, each hook goes just when the model says
     expect gone.any(it => not it.caught.is_in_wool() and it.load < 9000.0)
   }
 }
+
+test "a loop stands if and only if a hook has slipped from it, and never lies down again" {
+  var scene = World(each(0..3)), freed = Set<Int>()
+  for step in 0..4000 {
+    if step % 200 == 0 and step < 1600 { scene.throw(step / 200, vec(780.0, 400.0)) }
+    if step == 1600 or step == 2800 {
+      id = if step == 1600 { from_above } else { from_below }
+      scene.grab(id, scene.burrs[id].position)
+      scene.drag(vec(780.0, if id == from_above { 0.0 } else { 800.0 }))
+    }
+
+    for strand in scene.step() {
+      if strand.caught.anchor is :wool(index) { freed.add(index) }
+    }
+
+    if step % 100 != 99 { continue }
+    for index, fiber in scene.loops { expect fiber.is_standing() == freed.has(index) }
+  }
+
+  expect freed.size >= 8
+}
