@@ -46,8 +46,8 @@ fn Pair.begin_pull(edit self) {
   @twin.perform(:pull)
 }
 
-fn Pair.choose(edit self, id: Int) {
-  place = @twin.scene.burrs[id].position
+// This chooses the burr that's there, or else sends the lens there.
+fn Pair.touch(edit self, place: Vec) {
   point_at(@tab, place)
   @tab.pointer_down()
   @tab.pointer_up()
@@ -153,6 +153,7 @@ fn hanging_clump() -> Pair {
   pair.throw()
   pair.throw()
   expect pair.twin.scene.catches.clump_of(2) == [2, 11]
+  expect pair.twin.scene.catches.loops_held_by(11) == 0 and figure(pair.tab, "stuck") == 5
   pair
 }
 
@@ -161,7 +162,7 @@ test "in a clump, the beads are on the chosen burr's catches, and every strand i
   var pair = hanging_clump()
   var seen = List<Strand>()
   for id in [6, 11, 2] {
-    pair.choose(id)
+    pair.touch(pair.twin.scene.burrs[id].position)
     pair.expect_beads([2, 3, 6, 11, 12])
     seen.append(pair.expect_strands())
   }
@@ -188,6 +189,24 @@ test "the count and the beads agree in every frame while a burr is torn from a c
   }
 
   expect counts.size >= 3 and counts.has(0)
+}
+
+test "a burr's hooks are drawn where the simulation has them" {
+  var pair = Pair()
+  pair.touch(pair.twin.scene.burrs[3].position - vec(0.0, 45.0))
+  body = pair.twin.scene.burrs[3]
+
+  // The top of each crook is just beyond its tip.
+  crooks = List.filled_by(burr.spine_count, index => {
+    body.tip(index) + body.shank(index).normalize_or_zero() * 1.25
+  })
+
+  shown = crooks.filter(crook => pair.lens_shows(crook))
+  expect shown.size >= 10
+  for crook in shown {
+    color = pair.in_lens(crook)
+    expect color.r > 150 and color.r > color.g > color.b
+  }
 }
 
 // Standing fuzz is a cold white, which no yarn or burr is.

@@ -42,6 +42,23 @@ test "a clump that's carried off and dropped falls together, and leaves no catch
   expect not scene.is_picked(from_below) and not scene.is_picked(second)
 }
 
+test "the burrs of a falling clump tug at each other, but together feel only their weight" {
+  var scene = hanging_pair(1)
+  start = scene.burrs[from_below].position
+  scene.grab(from_below, start)
+  scene.drag(start + vec(0.0, 190.0))
+  run(edit scene, 1500ms)
+  scene.drag(start + vec(15.0, 180.0))
+  run(edit scene, 25ms)
+  scene.let_go()
+  expect scene.footing(from_below) is none and scene.strands().any(strand => strand.load > 0.0)
+
+  before = scene.burrs[from_below].velocity + scene.burrs[second].velocity
+  run(edit scene, 200ms)
+  after = scene.burrs[from_below].velocity + scene.burrs[second].velocity
+  expect plane.distance(after - before, vec(0.0, 2.0 * 850.0 * 0.2)) < 1e-6
+}
+
 test "the whole hedge, thrown at one place, settles into clumps" {
   var scene = World(each(0..3))
   for id in 0..scene.burrs.size {
