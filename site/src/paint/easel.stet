@@ -80,6 +80,8 @@ fn Easel.clear(self, camera: Camera) {
 }
 
 fn Easel.paint_scene(self, camera: Camera, sitting: Play) {
+  claim before fibers.paint_strands(_, _, scene) { identical(scene, sitting.scene) }
+
   // The beads go on the chosen burr's catches, and on no others.
   claim before fibers.paint_beads(_, _, counted) {
     counted.map(strand => strand.caught) == catches_of(sitting.scene.catches.all, sitting.chosen)

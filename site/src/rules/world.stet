@@ -97,6 +97,9 @@ pub fn World.burr_near(self, point: Vec, radius: F64) -> Int? {
 pub fn World.strands(self) -> List<Strand> {
   claim result.size == @catches.all.size
   claim every i in 0..result.size { result[i].caught == @catches.all[i] }
+  claim every strand in result {
+    strand.holds() == can_bear(strand.caught, @burrs, @loops, @sleeve)
+  }
 
   @catches.all.map(caught => strands.measure(caught, @burrs, @loops, @sleeve))
 }
@@ -250,6 +253,9 @@ fn World.release_overloaded(edit self) -> List<Strand> {
   }
 
   slipped = @strands().filter(strand => not strand.holds())
+
+  // The prover finds this by itself, but only after a long search.
+  prove every strand in slipped { not can_bear(strand.caught, @burrs, @loops, @sleeve) }
   @catches.release(slipped.map(strand => strand.caught))
   slipped
 }
