@@ -1,4 +1,5 @@
 import ./burr
+import ./camera { framing }
 import ./helpers { greatest_lift }
 import ./stalks
 
@@ -17,6 +18,12 @@ test "the three opening burrs all stick" {
   var play = Play(each(0..10))
   play.advance(1.5)
   expect [3, 6, 12].map(id => play.scene.footing(id)) == [some(cloth.Side.top), :bottom, :bottom]
+}
+
+test "an upright tablet shows all three of the opening burrs" {
+  scene = settled().scene
+  tablet = framing(vec(704.0, 1220.0))
+  expect scene.stuck_burrs().count(id => tablet.sees(scene.burrs[id].position, 0.0)) == 3
 }
 
 test "the frame rate makes no difference" {
