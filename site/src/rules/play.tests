@@ -26,6 +26,23 @@ test "an upright tablet shows all three of the opening burrs" {
   expect scene.stuck_burrs().count(id => tablet.sees(scene.burrs[id].position, 0.0)) == 3
 }
 
+test "whatever the page throws for the player lands where the narrowest stage shows it" {
+  set_time_limit(120s)
+  narrowest = framing(vec(300.0, 1000.0))
+  var thrown = Set<Int>()
+  for seed in 0..100 {
+    var play = Play(seed)
+    play.throw_next()
+    play.advance(0.8)
+    for id in play.scene.stuck_burrs() {
+      expect narrowest.sees(play.scene.burrs[id].position, -burr.core_radius)
+      thrown.add(id)
+    }
+  }
+
+  expect thrown.size == stalks.places.size
+}
+
 test "the frame rate makes no difference" {
   var smooth = Play(1), jerky = Play(1)
   for _ in 0..143 { smooth.advance(1.0 / 128.0) }
