@@ -127,7 +127,8 @@ aside {
 .removals dd { margin: 0; font-size: 0.8rem; line-height: 1.4; color: var(--faded-ink) }
 .removals .peak { font: 600 1.7rem / 1.3 var(--font-heading); font-variant-numeric: lining-nums; color: #35648f }
 
-@media (max-width: 860px) and (orientation: portrait) {
+/* In a very tall window, a stage beside the notes would show more than there is of the hedge. */
+@media (max-width: 860px) and (orientation: portrait), (max-aspect-ratio: 5 / 7) {
   main { grid-template: "stage" min(112vw, 56dvh) "controls" auto "panel" 1fr / minmax(0, 1fr); height: auto; min-height: 100dvh }
   h1 { margin: 0.6rem 0.8rem }
   footer { padding: 0.2rem 0.8rem }

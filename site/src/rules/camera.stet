@@ -4,8 +4,9 @@ import ./plane { Vec, vec, world_height, world_width }
 // `corner` is the point of the world at the top left, and `scale` is in pixels to a world unit.
 pub data Camera { corner: Vec, scale: F64, size: Vec }
 
-// Every burr of the two main plants is inside this much of the world, so it's never cropped.
-const least_width = 600.0
+// This much of the world is never cropped. It has every burr of the two main plants, and all of the
+// sleeve that the page throws burrs at, even from the far plant.
+const least_width = 720.0
 const least_height = 700.0
 
 // Fills a canvas with the scene. A narrow canvas loses the shoulder first, and then the mitten.
