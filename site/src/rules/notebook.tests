@@ -1,6 +1,6 @@
 import ./gesture { Move }
 import ./helpers { greatest_lift }
-import ./plane { step_time, vec }
+import ./plane { Vec, step_time, vec }
 import ./play { Play }
 
 fn pressed(seed: Int) -> Play {
@@ -54,4 +54,27 @@ test "the trace keeps to its length, and stands still when nothing is held" {
   sitting.pointer_down(1, sitting.scene.burrs[3].position, 40.0)
   sitting.advance(5.0)
   expect sitting.notes.trace.size == 120
+}
+
+// Takes hold of the burr and drags it this far, again and again, until it's off the sleeve.
+fn work_off(edit sitting: Play, id: Int, stroke: Vec) {
+  for _ in 0..20 {
+    start = sitting.scene.burrs[id].position
+    sitting.pointer_down(1, start, 40.0)
+    sitting.pointer_move(1, start + stroke)
+    for _ in 0..60 {
+      sitting.advance(1.0 / 60.0)
+      if sitting.scene.footing(id) is none { return }
+    }
+
+    sitting.pointer_up(1)
+    sitting.advance(0.2)
+  }
+}
+
+test "a burr that's rolled off in short strokes isn't noted as a straight pull" {
+  var sitting = Play(1)
+  sitting.advance(1.5)
+  work_off(edit sitting, 6, vec(-30.0, 0.0))
+  expect sitting.notes.latest.keys() == [Style.rolled]
 }
