@@ -1,6 +1,7 @@
+import random
 import ./gesture { Move }
 import ./helpers { greatest_lift }
-import ./plane { Vec, step_time, vec }
+import ./plane { Vec, heading, step_time, vec }
 import ./play { Play }
 
 fn pressed(seed: Int) -> Play {
@@ -56,13 +57,14 @@ test "the trace keeps to its length, and stands still when nothing is held" {
   expect sitting.notes.trace.size == 120
 }
 
-// Takes hold of the burr and drags it this far, again and again, until it's off the sleeve.
-fn work_off(edit sitting: Play, id: Int, stroke: Vec) {
+// Takes hold of the burr and drags it this far, again and again, until it's off the sleeve. Each
+// stroke takes this many frames.
+fn work_off(edit sitting: Play, id: Int, stroke: Vec, frames: Int = 1) {
   for _ in 0..20 {
     start = sitting.scene.burrs[id].position
     sitting.pointer_down(1, start, 40.0)
-    sitting.pointer_move(1, start + stroke)
-    for _ in 0..60 {
+    for frame in 1..=60 {
+      sitting.pointer_move(1, start + stroke * min(F64(frame) / F64(frames), 1.0))
       sitting.advance(1.0 / 60.0)
       if sitting.scene.footing(id) is none { return }
     }
@@ -77,4 +79,29 @@ test "a burr that's rolled off in short strokes isn't noted as a straight pull" 
   sitting.advance(1.5)
   work_off(edit sitting, 6, vec(-30.0, 0.0))
   expect sitting.notes.latest.keys() == [Style.rolled]
+}
+
+test "a removal is noted by the way that the burr was dragged, however long the strokes are" {
+  set_time_limit(120s)
+  style = each(Style.all)
+  var noted = 0
+  for seed in 0..60 {
+    var sitting = Play(seed), rng = random.new(seed)
+    sitting.advance(1.5)
+    (id, outward) = [(3, -1.0), (6, 1.0), (12, 1.0)][rng.below(3)]
+
+    // A roll rises by up to 35 degrees, and a pull strays by up to 10.
+    (slope, length) = match style {
+      :rolled => (35.0 * rng.float(), 18.0 + 100.0 * rng.float().pow(3.0))
+      :straight => (80.0 + 10.0 * rng.float(), 120.0 + 60.0 * rng.float())
+    }
+
+    way = heading(slope.to_radians()) * vec(if rng.chance(0.5) { 1.0 } else { -1.0 }, outward)
+    work_off(edit sitting, id, way * length, frames: 1 + rng.below(40))
+    expect sitting.notes.latest.keys().all(other => other == style)
+    noted += sitting.notes.latest.size
+  }
+
+  // The rest came off by one last hook, which isn't worth a note.
+  expect noted >= 40
 }
