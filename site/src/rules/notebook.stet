@@ -1,4 +1,6 @@
 // Measurements of what it takes to get a burr off. They only watch the world, and never change it.
+import ./burr { Burr }
+import ./plane { distance }
 import ./strands { Strand }
 import ./world { World }
 
@@ -12,6 +14,9 @@ const steps_per_sample = 16
 
 // A burr that has turned this far since its last fresh catch, in radians, was rolled off.
 const rolling_turn = 0.6
+
+// So was one that has turned less, but by a radian for each time that it has moved this far.
+const travel_per_radian = 50.0
 
 pub table Style | title: Str {
   straight      | "Straight pull"
@@ -27,7 +32,7 @@ pub data Sample { newtons: F64 = 0.0, releases: Int = 0 }
 type Hold { releases: Int, loops: Int = 0, newtons: F64 = 0.0, millimeters: F64 = 0.0 }
 
 // The work on one burr since it last caught a loop.
-type Attempt { burr: Int, first_angle: F64, loops: Int, so_far: Removal = Removal {} }
+type Attempt { burr: Int, first: Burr, loops: Int, so_far: Removal = Removal {} }
 
 pub type Notebook {
   pub readonly trace: List<Sample> = [],
@@ -46,7 +51,7 @@ pub fn Notebook.observe(edit self, scene: World, slipped: [Strand]) {
   }
 
   hold = hold_of(scene, id, slipped)
-  fresh = Attempt { burr: id, first_angle: scene.burrs[id].angle, loops: hold.loops }
+  fresh = Attempt { burr: id, first: scene.burrs[id], loops: hold.loops }
   var attempt = @attempt else fresh
   if attempt.burr != id or hold.loops > attempt.loops { attempt = fresh }
   if attempt.loops == 0 { return }
@@ -56,7 +61,7 @@ pub fn Notebook.observe(edit self, scene: World, slipped: [Strand]) {
   @attempt = attempt
 
   // A burr that's torn from its clump holds no wool either, but hasn't come off any.
-  if hold.loops == 0 and hold.releases > 0 { @finish(attempt, scene.burrs[id].angle) }
+  if hold.loops == 0 and hold.releases > 0 { @finish(attempt, scene.burrs[id]) }
 }
 
 fn hold_of(scene: World, id: Int, slipped: [Strand]) -> Hold {
@@ -98,17 +103,16 @@ fn Notebook.add_sample(edit self) {
   if @trace.size > trace_length { _ = @trace.remove(0) }
 }
 
-fn Notebook.finish(edit self, attempt: Attempt, angle: F64) {
+fn Notebook.finish(edit self, attempt: Attempt, body: Burr) {
   // A flat stretch of the trace sets this removal apart from the next.
   for _ in 0..4 { @add_sample() }
 
   // A burr that only brushed the nap on its way past isn't worth a note.
   if attempt.so_far.hooks < 2 { return }
-  style = if (angle - attempt.first_angle).abs() > rolling_turn {
-    Style.rolled
-  } else {
-    Style.straight
-  }
+  @latest[style_of(attempt.first, body)] = attempt.so_far
+}
 
-  @latest[style] = attempt.so_far
+fn style_of(first: Burr, last: Burr) -> Style {
+  least_turn = min(distance(first.position, last.position) / travel_per_radian, rolling_turn)
+  if (last.angle - first.angle).abs() > least_turn { :rolled } else { :straight }
 }
