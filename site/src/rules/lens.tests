@@ -33,3 +33,37 @@ test "a drag that misses every burr moves the lens, until a burr is touched" {
   sitting.advance(1.0)
   expect distance(sitting.lens.center, sitting.scene.burrs[6].position) < 35.0
 }
+
+fn shows_fuzz_of(sitting: Play, freed: [Int]) -> Bool {
+  freed.any(index => {
+    fiber = sitting.scene.loops[index]
+    fiber.is_standing()
+      and distance(fiber.root(sitting.scene.sleeve), sitting.lens.center) < sitting.lens.radius
+  })
+}
+
+fn loops_held_by_clump(scene: World, id: Int) -> List<Int> {
+  clump = scene.catches.clump_of(id)
+  scene.catches.all.filter_map(caught => {
+    if clump.has(caught.hook.burr) and caught.anchor is :wool(index) { index } else { none }
+  })
+}
+
+fn run_for(edit sitting: Play, seconds: Int) {
+  for _ in 0..seconds * 30 { sitting.advance(1.0 / 30.0) }
+}
+
+test "when a clump is pulled off by its outer burr, the lens shows the fuzz that the clump left" {
+  var sitting = Play(45)
+  run_for(edit sitting, 1)
+  sitting.throw_next()
+  run_for(edit sitting, 1)
+  expect sitting.scene.catches.clump_of(sitting.chosen) == [11, 6]
+  expect sitting.scene.catches.loops_held_by(11) == 0
+
+  held = loops_held_by_clump(sitting.scene, 11)
+  sitting.perform(:pull)
+  run_for(edit sitting, 6)
+  expect sitting.scene.stuck_burrs() == [3, 12]
+  expect shows_fuzz_of(sitting, held)
+}
