@@ -1,3 +1,4 @@
+import random
 import ./play { Play }
 
 test "the lens keeps every catch in sight through a pull, and then stays on the fuzz" {
@@ -66,4 +67,38 @@ test "when a clump is pulled off by its outer burr, the lens shows the fuzz that
   run_for(edit sitting, 6)
   expect sitting.scene.stuck_burrs() == [3, 12]
   expect shows_fuzz_of(sitting, held)
+}
+
+test "whichever burr a clump is taken off by, the lens ends on fuzz that has just been raised" {
+  set_time_limit(120s)
+  var by_inner_burr = 0, by_outer_burr = 0
+  for seed in 0..90 {
+    var sitting = Play(seed), rng = random.new(seed)
+    for _ in 0..2 + rng.below(6) {
+      sitting.advance(0.5)
+      sitting.throw_next()
+    }
+
+    run_for(edit sitting, 1)
+    sitting.perform(if rng.chance(0.7) { :pull } else { :roll })
+    if sitting.scene.catches.tangles_of(sitting.chosen) == 0 { continue }
+    before = copy sitting.scene
+    run_for(edit sitting, 6)
+
+    // A burr that's only torn from its clump raises no fuzz, and one that sticks again is followed.
+    raised = List
+      .filled_by(before.loops.size, index => index)
+      .filter(index => sitting.scene.loops[index].fuzz > before.loops[index].fuzz)
+    is_off = loops_held_by_clump(before, sitting.chosen).all(index => raised.has(index))
+    if not is_off or not sitting.held_strands().is_empty() { continue }
+
+    expect shows_fuzz_of(sitting, raised)
+    if before.catches.loops_held_by(sitting.chosen) > 0 {
+      by_inner_burr += 1
+    } else {
+      by_outer_burr += 1
+    }
+  }
+
+  expect by_inner_burr >= 3 and by_outer_burr >= 3
 }
