@@ -82,13 +82,16 @@ fn Play.step(edit self) -> List<Strand> {
   @steer_gesture()
   slipped = @scene.step()
   @notes.observe(@scene, slipped)
-  for strand in slipped.filter(it => it.caught.involves(@chosen)) {
-    :wool(index) = strand.caught.anchor else continue
-    spot = @scene.loops[index].spot
-    @lens.note_fuzz(cloth.resting_place(spot.side, spot.column) + vec(0.0, 8.0 * spot.side.outward))
-  }
-
+  for strand in slipped { @lead_lens_to_fuzz(strand) }
   slipped
+}
+
+// A burr may hold the wool only through its clump, so the whole clump's fuzz counts as its own.
+fn Play.lead_lens_to_fuzz(edit self, slipped: Strand) {
+  :wool(index) = slipped.caught.anchor else return
+  if not @scene.catches.clump_of(@chosen).has(slipped.caught.hook.burr) { return }
+  spot = @scene.loops[index].spot
+  @lens.note_fuzz(cloth.resting_place(spot.side, spot.column) + vec(0.0, 8.0 * spot.side.outward))
 }
 
 fn Play.steer_gesture(edit self) {
