@@ -77,6 +77,18 @@ test "the buttons and the keys clear the sleeve, and then there's nothing to pul
   expect figure(tab, "stuck") == 1 and tab.is_enabled("Press")
 }
 
+test "holding a move's key down still takes the burr off" {
+  tab = open_page()
+  tab.key_down("s")
+  for _ in 0..15 {
+    wait(100ms)
+    tab.key_repeat("s")
+  }
+
+  tab.key_up("s")
+  expect tab.texts(css("#last-straight dd")).has("freed 7 hooks")
+}
+
 test "slow motion draws a pull out" {
   tab = open_page()
   tab.click("Slow motion")
