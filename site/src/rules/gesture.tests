@@ -47,3 +47,28 @@ test "throwing again and again strips the hedge" {
   expect not sitting.can_throw()
   sitting.throw_next()
 }
+
+test "asking again for the move that's under way makes no difference to it" {
+  (move, frames_between) = (each(Move.all), each(1, 2, 7, 25))
+  var once = after(each(0..2), [])
+  once.perform(move)
+  var repeated = copy once
+  var frame = 0
+  while once.scene.hand is not none {
+    if frame % frames_between == 0 { repeated.perform(move) }
+    once.advance(1.0 / 60.0)
+    repeated.advance(1.0 / 60.0)
+    frame += 1
+  }
+
+  expect repeated.scene.burrs == once.scene.burrs and repeated.scene.hand is none
+}
+
+test "a different move takes over from the one that's under way" {
+  var sitting = after(1, [])
+  sitting.perform(:press)
+  sitting.advance(0.1)
+  sitting.perform(:pull)
+  sitting.advance(5.0)
+  expect sitting.scene.stuck_burrs() == [6, 12]
+}
