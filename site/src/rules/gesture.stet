@@ -12,7 +12,7 @@ const patience = 5.0
 
 // `rolling_way` is 1 to roll to the right, and -1 to roll to the left.
 pub type Gesture {
-  move: Move,
+  pub readonly move: Move,
   side: Side,
   rolling_way: F64,
   pub readonly target: Vec,

@@ -179,6 +179,9 @@ pub fn Play.throw_next(edit self) {
 // Makes a move with the chosen burr or, if that's not on the sleeve, with one that is.
 pub fn Play.perform(edit self, move: Move) {
   if @control is :dragging(_) { return }
+
+  // A key that's held down repeats, and a move that kept starting again would get nowhere.
+  if @control is :performing(motion) and motion.move == move { return }
   stuck = @scene.stuck_burrs()
   id = if stuck.has(@chosen) { @chosen } else { stuck.first() else return }
   side = @scene.footing(id) else panic("a stuck burr has a footing")
