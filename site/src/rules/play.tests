@@ -109,6 +109,18 @@ test "each hook that lets go is heard once" {
   expect sitting.snaps.is_empty()
 }
 
+test "fuzz that a burr is pressed back into no longer counts as left standing" {
+  var sitting = settled()
+  place = sitting.scene.burrs[3].position
+  sitting.pointer_down(mouse, place, 40.0)
+  sitting.pointer_move(mouse, place - vec(0.0, 200.0))
+  sitting.advance(2.0)
+  pulled = sitting.tally().standing
+  sitting.pointer_move(mouse, place + vec(0.0, 20.0))
+  sitting.advance(2.0)
+  expect sitting.tally().standing < pulled
+}
+
 // Throws, makes a move, or drags a burr wildly about, even off the stage.
 fn act_roughly(edit sitting: Play, edit rng: Rng) {
   match rng.below(4) {
