@@ -121,6 +121,32 @@ test "fuzz that a burr is pressed back into no longer counts as left standing" {
   expect sitting.tally().standing < pulled
 }
 
+test "the loops left standing are just those that a hook has let go, and none has taken since" {
+  set_time_limit(120s)
+  var taken_again = 0
+  for seed in 0..6 {
+    var sitting = Play(seed), rng = random.new(seed), left = Set<Int>()
+    for step in 0..12 * plane.steps_per_second {
+      if step % 400 == 0 and rng.chance(0.5) { sitting.perform(Move.all[rng.below(3)]) }
+      if step % 400 == 0 and sitting.scene.hand is none { sitting.throw_next() }
+      for strand in sitting.step() {
+        if strand.caught.anchor is :wool(index) { left.add(index) }
+      }
+
+      for caught in sitting.scene.catches.all {
+        if caught.anchor is :wool(index) and left.has(index) {
+          left.swap_remove(index)
+          taken_again += 1
+        }
+      }
+
+      if step % 20 == 0 { expect sitting.tally().standing == left.size }
+    }
+  }
+
+  expect taken_again >= 10
+}
+
 // Throws, makes a move, or drags a burr wildly about, even off the stage.
 fn act_roughly(edit sitting: Play, edit rng: Rng) {
   match rng.below(4) {
