@@ -14,11 +14,7 @@ const bead_color = "#ff4f79"
 fn fiber_width(camera: Camera) -> F64 { max(0.36, 0.6 / camera.scale) }
 
 pub fn paint_nap(pen: Pen, camera: Camera, scene: World) {
-  var is_caught = List.filled(scene.loops.size, false)
-  for caught in scene.catches.all {
-    if caught.anchor is :wool(index) { is_caught[index] = true }
-  }
-
+  is_caught = scene.caught_loops()
   for index, fiber in scene.loops {
     root = fiber.root(scene.sleeve)
     if is_caught[index] or not camera.sees(root, fiber.length()) { continue }

@@ -119,7 +119,7 @@ pub fn Play.tally(self) -> Tally {
   Tally {
     catches: @held_strands().size,
     stuck: @scene.stuck_burrs().size,
-    standing: @scene.loops.count(fiber => fiber.is_standing()),
+    standing: @scene.fuzz_count(),
   }
 }
 

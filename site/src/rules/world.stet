@@ -79,6 +79,26 @@ pub fn World.stuck_burrs(self) -> List<Int> {
   @catches.joined_to(@ids().filter(id => @catches.loops_held_by(id) > 0))
 }
 
+// For each loop, whether a hook holds it. One that's held is a strand, and is neither nap nor fuzz.
+pub fn World.caught_loops(self) -> List<Bool> {
+  var is_caught = List.filled(@loops.size, false)
+  for caught in @catches.all {
+    if caught.anchor is :wool(index) { is_caught[index] = true }
+  }
+
+  is_caught
+}
+
+pub fn World.fuzz_count(self) -> Int {
+  is_caught = @caught_loops()
+  var count = 0
+  for index, fiber in @loops {
+    if fiber.is_standing() and not is_caught[index] { count += 1 }
+  }
+
+  count
+}
+
 // The nearest burr whose center is within this distance.
 pub fn World.burr_near(self, point: Vec, radius: F64) -> Int? {
   var nearest: Int? = none, shortest = radius
