@@ -246,3 +246,20 @@ test "on a phone, the stage and the lens are both in sight, and the burrs are wh
   drag(tab, top_burr, vec(0.0, -200.0))
   expect figure(tab, "stuck") == 2
 }
+
+// Returns whether the burr was thrown. The finger slides by this many pixels before it lifts.
+fn taps(tab: BrowserTab, id: Int, slide: Vec) -> Bool {
+  stuck = figure(tab, "stuck")
+  pixel = on_stage(tab, stalks.places[id])
+  tab.finger_down(css("#stage"), pixel.x, pixel.y)
+  tab.finger_move(css("#stage"), pixel.x + slide.x, pixel.y + slide.y)
+  tab.finger_up()
+  wait(700ms)
+  figure(tab, "stuck") == stuck + 1
+}
+
+test "on a phone, a tap that wobbles a little still throws the burr" {
+  tab = open_page()
+  tab.resize(390, 800)
+  expect taps(tab, 4, vec(5.0, 0.0))
+}
