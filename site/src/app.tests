@@ -263,3 +263,12 @@ test "on a phone, a tap that wobbles a little still throws the burr" {
   tab.resize(390, 800)
   expect taps(tab, 4, vec(5.0, 0.0))
 }
+
+test "on any screen, a finger that slides 10 pixels has tapped, and one that slides 30 hasn't" {
+  set_time_limit(120s)
+  tab = open_page()
+  (width, height) = each((320, 568), (800, 360), (1280, 800))
+  tab.resize(width, height)
+  expect taps(tab, 0, vec(-10.0, 0.0)) and taps(tab, 4, vec(6.0, 8.0))
+  expect not taps(tab, 10, vec(0.0, 30.0))
+}
