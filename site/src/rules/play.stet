@@ -11,11 +11,12 @@ import ./plane { Vec, distance, step_time, vec }
 import ./strands { Strand }
 import ./world { World }
 
-// A pointer that strays no further than this has tapped, and not dragged.
-const tap_radius = 8.0
+// A pointer has tapped, and not dragged, if it strays no further than this share of the distance
+// from which it can take a burr. That suits a finger's wobble on a screen of any size.
+const tap_share = 0.4
 
 // A tap on a burr that was still on its stalk throws it.
-type Drag { pointer: Int, start: Vec, would_throw: Bool }
+type Drag { pointer: Int, start: Vec, tap_radius: F64, would_throw: Bool }
 
 // Only one thing has the hand at a time.
 type Control = idle | dragging(Drag) | looking(pointer: Int) | performing(Gesture)
@@ -134,7 +135,8 @@ pub fn Play.pointer_down(edit self, pointer: Int, point: Vec, radius: F64) {
   }
 
   @choose(id)
-  @control = :dragging(Drag { pointer, start: point, would_throw: not @scene.is_picked(id) })
+  would_throw = not @scene.is_picked(id)
+  @control = :dragging(Drag { pointer, start: point, tap_radius: tap_share * radius, would_throw })
   @scene.grab(id, point)
 }
 
@@ -149,7 +151,7 @@ fn Play.choose(edit self, id: Int) {
 pub fn Play.pointer_move(edit self, pointer: Int, point: Vec) {
   if @control == :looking(pointer) { @lens.move_to(point) }
   if edit @control is :dragging(drag) and drag.pointer == pointer {
-    if distance(point, drag.start) > tap_radius { drag.would_throw = false }
+    if distance(point, drag.start) > drag.tap_radius { drag.would_throw = false }
     @scene.drag(point)
   }
 }
