@@ -218,6 +218,14 @@ test "a touch that's interrupted lets go, and the next one works" {
   expect figure(tab, "stuck") == 4
 }
 
+test "a stray touch that's canceled doesn't drop the burr that the mouse is holding" {
+  tab = open_page()
+  drag(tab, stalks.places[0], vec(0.0, 60.0))
+  tab.finger_down(css("#stage"), 100.0, 600.0)
+  tab.cancel_touch()
+  expect tab.count(css("#stage.holding")) == 1
+}
+
 test "when the window loses the focus, the burr is dropped and the pointer stops steering it" {
   tab = open_page()
   for id in [0, 4] {
