@@ -226,6 +226,26 @@ test "a stray touch that's canceled doesn't drop the burr that the mouse is hold
   expect tab.count(css("#stage.holding")) == 1
 }
 
+test "whatever a second pointer touches and however it ends, the first keeps its burr" {
+  set_time_limit(120s)
+  tab = open_page()
+  held_at = stalks.places[0] + vec(0.0, 60.0)
+  drag(tab, stalks.places[0], vec(0.0, 60.0))
+  for place in [held_at, top_burr, stalks.places[1], vec(800.0, 400.0)] {
+    for is_canceled in [false, true] {
+      pixel = on_stage(tab, place)
+      tab.finger_down(css("#stage"), pixel.x, pixel.y)
+      tab.finger_move(css("#stage"), pixel.x + 40.0, pixel.y - 40.0)
+      if is_canceled { tab.cancel_touch() } else { tab.finger_up() }
+      wait(200ms)
+      expect tab.count(css("#stage.holding")) == 1 and shows_burr(tab, held_at)
+    }
+  }
+
+  tab.pointer_up()
+  expect tab.count(css("#stage.holding")) == 0 and figure(tab, "stuck") == 3
+}
+
 test "when the window loses the focus, the burr is dropped and the pointer stops steering it" {
   tab = open_page()
   for id in [0, 4] {
