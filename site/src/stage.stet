@@ -38,7 +38,7 @@ pub view Stage() {
     on.pointerdown={game.pointer_down(event)}
     on.pointermove={game.pointer_move(event)}
     on.pointerup={game.pointer_up(event)}
-    on.pointercancel={game.interrupt()}
+    on.pointercancel={game.pointer_cancel(event)}
   ></canvas>
 }
 

@@ -157,14 +157,26 @@ pub fn Play.pointer_move(edit self, pointer: Int, point: Vec) {
 }
 
 pub fn Play.pointer_up(edit self, pointer: Int) {
-  // Lifting the pointer that's dragging a burr always lets go of it.
-  claim if old @control is :dragging(held) and held.pointer == pointer { @scene.hand is none }
+  // Lifting the pointer that's dragging a burr always lets go of it, and lifting another never
+  // does.
+  claim if old @control is :dragging(held) { (@scene.hand is none) == (held.pointer == pointer) }
 
-  if @control == :looking(pointer) { @control = :idle }
-  :dragging(drag) = @control else return
-  if drag.pointer != pointer { return }
-  @interrupt()
-  if drag.would_throw { @scene.throw(@chosen, on_the_arm(drag.start.x)) }
+  if @control is :dragging(drag) and drag.pointer == pointer and drag.would_throw {
+    target = on_the_arm(drag.start.x)
+    @interrupt()
+    @scene.throw(@chosen, target)
+  } else {
+    @pointer_cancel(pointer)
+  }
+}
+
+// Ends whatever this pointer was doing, without counting it as a tap.
+pub fn Play.pointer_cancel(edit self, pointer: Int) {
+  claim if old @control is :dragging(held) { (@scene.hand is none) == (held.pointer == pointer) }
+
+  if @control == :looking(pointer) or (@control is :dragging(drag) and drag.pointer == pointer) {
+    @interrupt()
+  }
 }
 
 pub fn Play.can_throw(self) -> Bool { @scene.ids().any(id => not @scene.is_picked(id)) }
