@@ -1,3 +1,4 @@
+import ./cloth
 import ./helpers { after_press, after_throw, drag_off, from_above, from_below, run }
 import ./plane { vec }
 import ./world { World }
@@ -61,4 +62,25 @@ test "a burr that's let go on the move flies on and sticks" {
   expect scene.footing(4) is none
   run(edit scene, 1s)
   expect scene.footing(4) == :bottom
+}
+
+// A burr is pressed on near one end of the sleeve, rolled along to `x`, and left there.
+fn left_at(seed: Int, side: Side, from_x: F64, x: F64) -> World {
+  var scene = World(seed)
+  id = if side == :top { from_above } else { from_below }
+  edge = cloth.resting_place(side, (from_x - cloth.shoulder_x) / cloth.column_width)
+  scene.grab(id, scene.burrs[id].position)
+  for target in [edge + vec(0.0, 110.0 * side.outward), edge, vec(x, edge.y)] {
+    scene.drag(target)
+    run(edit scene, 800ms)
+  }
+
+  scene.let_go()
+  run(edit scene, 6s)
+  scene
+}
+
+test "a burr that's rolled over the shoulder's end doesn't rattle there for ever" {
+  scene = left_at(0, :top, 0.0, -62.0)
+  expect scene.burrs[from_above].velocity.length() < 10.0
 }
