@@ -84,3 +84,21 @@ test "a burr that's rolled over the shoulder's end doesn't rattle there for ever
   scene = left_at(0, :top, 0.0, -62.0)
   expect scene.burrs[from_above].velocity.length() < 10.0
 }
+
+test "a burr that's left at either end of the sleeve drops off, or rests outside the arm" {
+  set_time_limit(120s)
+  (end, onward) = each((cloth.shoulder_x, -1.0), (cloth.wrist_x, 1.0))
+  (id, side) = each(sides)
+  var stayed = 0
+  for seed in 0..8 {
+    scene = left_at(seed, side, end - 45.0 * onward, end + (5.0 * F64(seed) - 15.0) * onward)
+    body = scene.burrs[id]
+    expect body.velocity.length() < 10.0
+    if scene.footing(id) is none { continue }
+    edge = cloth.resting_place(side, (end - cloth.shoulder_x) / cloth.column_width)
+    expect (body.position.y - edge.y) * side.outward > 10.0
+    stayed += 1
+  }
+
+  expect stayed >= 3
+}
