@@ -1,6 +1,6 @@
 // What a burr feels, besides its weight, while it's caught on something.
 import ./burr { Burr, Push }
-import ./cloth { Cloth, wrist_x }
+import ./cloth { Cloth, shoulder_x, wrist_x }
 import ./plane { at_most, vec }
 import ./strands { Strand }
 import ./wool { Loop }
@@ -42,8 +42,9 @@ pub fn rest_on_sleeve(body: Burr, edit push: Push, edit sleeve: Cloth) {
   push.force -= body.velocity * nap_drag
   push.torque -= body.spin * nap_spin_drag
 
-  // A burr that overhangs the cuff rests on the mitten, which is about as thick.
-  bearing = sleeve.bearing(vec(min(body.position.x, wrist_x), body.position.y)) else return
+  // A burr that overhangs either end rests on the shoulder or the mitten, which are about as thick.
+  over_sleeve = vec(body.position.x.clamp(shoulder_x, wrist_x), body.position.y)
+  bearing = sleeve.bearing(over_sleeve) else return
   if bearing.height >= resting_height { return }
 
   // A burr that was in front of the arm when its clump stuck is eased out, and not fired out.
