@@ -300,3 +300,14 @@ test "on any screen, a finger that slides 10 pixels has tapped, and one that sli
   expect taps(tab, 0, vec(-10.0, 0.0)) and taps(tab, 4, vec(6.0, 8.0))
   expect not taps(tab, 10, vec(0.0, 30.0))
 }
+
+test "the keyboard can move the lens off the sleeve, and back" {
+  tab = open_page()
+  middle = tab.bounding_box(css("#lens")).width / 2.0
+  for key in ["up", "down"] {
+    for _ in 0..6 { tab.press_in(css(".magnifier"), key) }
+    wait(700ms)
+    color = tab.color_at(css("#lens"), middle, 1.7 * middle)
+    expect (color.b > color.g) == (key == "down")
+  }
+}
