@@ -311,3 +311,32 @@ test "the keyboard can move the lens off the sleeve, and back" {
     expect (color.b > color.g) == (key == "down")
   }
 }
+
+test "the keyboard can choose any burr on the sleeve, and then takes off that one" {
+  set_time_limit(120s)
+  tab = open_page()
+  var twin = Play(1)
+  twin.advance(1.5)
+  id = each(twin.scene.stuck_burrs())
+
+  // The lens goes the long way round, by a bare part of the sleeve.
+  (place, detour) = (twin.scene.burrs[id].position, twin.lens.center + vec(100.0, 100.0))
+  steer_lens(tab, detour - twin.lens.center)
+  steer_lens(tab, place - detour)
+  tab.press("enter")
+  expect figure(tab, "catches") == twin.scene.catches.loops_held_by(id)
+  tab.press("s")
+  wait(2500ms)
+  for other in twin.scene.stuck_burrs() {
+    expect shows_burr(tab, twin.scene.burrs[other].position) == (other != id)
+  }
+}
+
+// Each press of an arrow key is worth 20 units.
+fn steer_lens(tab: BrowserTab, by: Vec) {
+  for (length, back, forward) in [(by.x, "left", "right"), (by.y, "up", "down")] {
+    for _ in 0..(length.abs() / 20.0).round().to_int_clamped() {
+      tab.press_in(css(".magnifier"), if length < 0.0 { back } else { forward })
+    }
+  }
+}
