@@ -1,3 +1,4 @@
+import widgets/tooltips
 import ./controls { Controls }
 import ./hint { Hint }
 import ./panel { Panel }
@@ -18,5 +19,6 @@ view Page() {
     <Stage/>
     <footer><Hint/><Controls/></footer>
     <Panel/>
+    <tooltips.Tooltips/>
   </main>
 }

@@ -31,6 +31,10 @@ pub fn throw_next() { @sitting.throw_next() }
 
 pub fn perform(move: Move) { @sitting.perform(move) }
 
+pub fn move_lens(step: Vec) { @sitting.move_lens(step) }
+
+pub fn tap_under_lens() { @sitting.tap_under_lens() }
+
 fn camera_of(event: PointerEvent) -> Camera { framing(vec(event.width, event.height)) }
 
 fn point_of(event: PointerEvent) -> Vec { camera_of(event).to_world(vec(event.x, event.y)) }

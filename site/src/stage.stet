@@ -1,7 +1,9 @@
 // The two canvases. The stage's frames also drive the simulation.
 import browser
+import widgets/shortcuts
 import ./game
 import ./paint/easel
+import ./rules/plane { Vec, vec }
 
 // A hidden tab gets no frames, so the time between two of them has to be limited.
 const longest_frame_ms = 125.0
@@ -42,8 +44,38 @@ pub view Stage() {
   ></canvas>
 }
 
+// While the lens has the focus, these keys do what a pointer can do on the stage.
+type LensKey = move(direction: Vec) | tap
+
+const lens_step = 20.0
+
+const lens_keys: List<shortcuts.Command<LensKey>> = [
+  shortcuts.Command { id: LensKey.move(vec(-1.0, 0.0)), label: "Look left", keys: "left" },
+  shortcuts.Command { id: LensKey.move(vec(1.0, 0.0)), label: "Look right", keys: "right" },
+  shortcuts.Command { id: LensKey.move(vec(0.0, -1.0)), label: "Look up", keys: "up" },
+  shortcuts.Command { id: LensKey.move(vec(0.0, 1.0)), label: "Look down", keys: "down" },
+  shortcuts.Command { id: LensKey.tap, label: "Tap this burr", keys: "enter" },
+]
+
 pub view Magnifier() {
-  <div class="magnifier">
+  var listener = shortcuts.Listener()
+
+  fn press_key(event: KeyEvent) {
+    command = @listener.press(event, lens_keys) else return
+    match command {
+      :move(direction) => game.move_lens(direction * lens_step)
+      :tap => game.tap_under_lens()
+    }
+  }
+
+  <div
+    class="magnifier"
+    role="group"
+    aria-label="Lens"
+    data-tip="Tab here, and the arrow keys move the lens. Enter taps a burr in it."
+    tabindex="0"
+    on.keydown={press_key(event)}
+  >
     <canvas
       id="lens"
       role="img"

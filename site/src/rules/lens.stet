@@ -1,6 +1,6 @@
 // The magnifying glass. It frames the chosen burr's catches, and stays on the fuzz that they leave.
 import ./camera { Camera }
-import ./plane { Vec, distance, vec, zero }
+import ./plane { Vec, distance, vec, world_height, world_width, zero }
 import ./strands { Strand }
 import ./world { World }
 
@@ -27,6 +27,16 @@ pub fn Lens.follow_burr(edit self) {
 pub fn Lens.move_to(edit self, point: Vec) {
   @is_following = false
   @resting_place = point
+}
+
+// Where the player would say that the lens is, even if it's still gliding there.
+pub fn Lens.place(self) -> Vec {
+  if @is_following { @center } else { @resting_place }
+}
+
+pub fn Lens.move_by(edit self, step: Vec) {
+  point = @place() + step
+  @move_to(vec(point.x.clamp(0.0, world_width), point.y.clamp(0.0, world_height)))
 }
 
 // Notes a place where fuzz was left. Several in a row lead the lens to the middle of their patch.

@@ -35,6 +35,30 @@ test "a drag that misses every burr moves the lens, until a burr is touched" {
   expect distance(sitting.lens.center, sitting.scene.burrs[6].position) < 35.0
 }
 
+test "the keys can't lose the lens, and don't stop a move or take a burr from the pointer" {
+  var sitting = Play(1)
+  sitting.advance(1.5)
+  sitting.perform(:pull)
+  for _ in 0..200 { sitting.move_lens(vec(20.0, -20.0)) }
+  expect sitting.lens.place() == vec(1400.0, 0.0) and sitting.scene.hand?.burr == 3
+
+  sitting.pointer_down(1, sitting.scene.burrs[6].position, 40.0)
+  sitting.move_lens(sitting.scene.burrs[12].position - sitting.lens.place())
+  sitting.tap_under_lens()
+  expect sitting.scene.hand?.burr == 6
+}
+
+test "a tap under the lens throws a burr from the hedge, or does nothing if there's none" {
+  var sitting = Play(1)
+  sitting.advance(1.5)
+  for (place, stuck) in [(vec(300.0, 100.0), 3), (vec(790.0, 180.0), 4)] {
+    sitting.move_lens(place - sitting.lens.place())
+    sitting.tap_under_lens()
+    sitting.advance(1.0)
+    expect sitting.tally().stuck == stuck and sitting.scene.hand is none
+  }
+}
+
 fn shows_fuzz_of(sitting: Play, freed: [Int]) -> Bool {
   freed.any(index => {
     fiber = sitting.scene.loops[index]

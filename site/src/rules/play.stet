@@ -1,5 +1,6 @@
 // A sitting with the sleeve: the world, and what the player is doing to it.
 import random { Rng }
+import ./burr
 import ./cloth { wrist_x }
 import ./gesture { Gesture, Move }
 import ./grip
@@ -14,6 +15,9 @@ import ./world { World }
 // A pointer has tapped, and not dragged, if it strays no further than this share of the distance
 // from which it can take a burr. That suits a finger's wobble on a screen of any size.
 const tap_share = 0.4
+
+// A browser gives no pointer this id.
+const keyboard = -2
 
 // A tap on a burr that was still on its stalk throws it.
 type Drag { pointer: Int, start: Vec, tap_radius: F64, would_throw: Bool }
@@ -177,6 +181,14 @@ pub fn Play.pointer_cancel(edit self, pointer: Int) {
   if @control == :looking(pointer) or (@control is :dragging(drag) and drag.pointer == pointer) {
     @interrupt()
   }
+}
+
+pub fn Play.move_lens(edit self, step: Vec) { @lens.move_by(step) }
+
+// Taps the nearest burr that the lens shows any of.
+pub fn Play.tap_under_lens(edit self) {
+  @pointer_down(keyboard, @lens.place(), @lens.radius + burr.reach)
+  @pointer_up(keyboard)
 }
 
 pub fn Play.can_throw(self) -> Bool { @scene.ids().any(id => not @scene.is_picked(id)) }
