@@ -2,13 +2,16 @@
 import browser
 import widgets/shortcuts
 import ./game
-import ./paint/easel
+import ./paint/easel { Easel }
 import ./rules/plane { Vec, vec }
 
 // A hidden tab gets no frames, so the time between two of them has to be limited.
 const longest_frame_ms = 125.0
 
 fn animate_stage(canvas: HTMLCanvasElement) {
+  // Neither canvas skips a frame, which would leave it showing catches that have gone.
+  claim before Window.next_frame() { Easel.paint_stage.calls.size == Window.next_frame.calls.size }
+
   var stand = easel.for_stage(canvas)
   var last_frame = await Window.next_frame()
   loop {
@@ -21,6 +24,8 @@ fn animate_stage(canvas: HTMLCanvasElement) {
 }
 
 fn animate_lens(canvas: HTMLCanvasElement) {
+  claim before Window.next_frame() { Easel.paint_lens.calls.size == Window.next_frame.calls.size }
+
   var stand = easel.for_lens(canvas)
   loop {
     _ = await Window.next_frame()
