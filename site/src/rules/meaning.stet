@@ -82,5 +82,13 @@ pub spec fn has_fallen(before: Burr, after: Burr) -> Bool {
     and is_same(after.angle, before.angle + after.spin * tick)
 }
 
+// No burr has moved, and none but this one has changed its speed or its spin.
+pub spec fn only_speed_changed(before: [Burr], after: [Burr], flung: Int?) -> Bool {
+  after.size == before.size and every id in 0..before.size {
+    identical(after[id].position, before[id].position)
+      and (flung == id or identical(after[id], before[id]))
+  }
+}
+
 // Unlike `==`, this is also true of two NaNs.
 spec fn is_same(a: F64, b: F64) -> Bool { a == b or (a.is_nan() and b.is_nan()) }

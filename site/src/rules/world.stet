@@ -8,6 +8,7 @@ import ./grip
 import ./hand { Hand }
 import ./meaning {
   can_bear, has_fallen, is_bare, is_below_the_world, is_on_a_lost_burr, is_real, is_uncaught,
+  only_speed_changed,
 }
 import ./plane { Vec, at_most, distance, step_time, vec }
 import ./snagging
@@ -127,6 +128,7 @@ pub fn World.strands(self) -> List<Strand> {
 // Throws a burr that nothing is holding, on an arc that passes through the target.
 pub fn World.throw(edit self, id: Int, target: Vec) {
   claim identical(@catches, old @catches) and identical(@hand, old @hand)
+  claim only_speed_changed(old @burrs, @burrs, id)
 
   if @catches.holds(id) or @holder(id) is not none { return }
   flight_time = 0.36
@@ -139,6 +141,7 @@ pub fn World.throw(edit self, id: Int, target: Vec) {
 // Takes hold of a burr at this point, and picks it if it's still on its stalk.
 pub fn World.grab(edit self, id: Int, point: Vec) {
   claim identical(@catches, old @catches) and @hand?.burr == id
+  claim identical(@burrs, old @burrs)
 
   @stalks[id] = :bare
   @hand = Hand(id, @burrs[id], point)
@@ -146,12 +149,14 @@ pub fn World.grab(edit self, id: Int, point: Vec) {
 
 pub fn World.drag(edit self, point: Vec) {
   claim identical(@catches, old @catches) and @hand?.burr == old @hand?.burr
+  claim identical(@burrs, old @burrs)
 
   if edit @hand is some(fingers) { fingers.aim(point) }
 }
 
 pub fn World.let_go(edit self) {
   claim identical(@catches, old @catches) and @hand is none
+  claim only_speed_changed(old @burrs, @burrs, old @hand?.burr)
 
   fingers = @hand.take() else return
   edit body = @burrs[fingers.burr]
