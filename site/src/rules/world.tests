@@ -60,7 +60,14 @@ fn run_beside_model(edit scene: World, steps: Int) -> List<Verdict> {
   for _ in 0..steps {
     lost = scene.ids().filter(id => scene.burrs[id].position.y > 1100.0)
     verdicts = scene.catches.all.map(caught => judge(scene, caught))
+    before = copy scene
     slipped = scene.step().map(strand => strand.caught)
+
+    // A hook only takes what's within its reach, so a new catch is slack.
+    for caught in scene.catches.all + slipped {
+      expect before.catches.all.has(caught) or judge(before, caught).load < 1e-6
+    }
+
     for verdict in verdicts {
       caught = verdict.caught
       is_lost = lost.has(caught.hook.burr) or (caught.anchor is :spine(it) and lost.has(it.burr))
