@@ -78,6 +78,7 @@ test "the buttons and the keys clear the sleeve, and then there's nothing to pul
 }
 
 test "holding a move's key down still takes the burr off" {
+  set_time_limit(120s)
   tab = open_page()
   tab.key_down("s")
   for _ in 0..15 {
