@@ -10,6 +10,17 @@ with test_tabs
 // This is roughly where the opening burr that's chosen comes to rest.
 const top_burr = vec(648.0, 282.0)
 
+// What an empty card says.
+const untried: List<Text> = ["Take a burr off this way to see what it costs."]
+
+// Waits for the given time after each key.
+fn press_keys(tab: BrowserTab, keys: [(Str, Duration)]) {
+  for (key, pause) in keys {
+    tab.press(key)
+    wait(pause)
+  }
+}
+
 // Leaves the pointer's button down.
 fn drag(tab: BrowserTab, from: Vec, by: Vec) {
   point_at(tab, from)
@@ -114,7 +125,6 @@ test "starting over in the middle of a pull gives a fresh sleeve" {
 
 test "the notes compare a straight pull with a rolling peel" {
   tab = open_page()
-  untried: List<Text> = ["Take a burr off this way to see what it costs."]
   expect tab.texts(css("#last-straight dd")) == untried and tab.count(css(".release")) == 0
   hooks = figure(tab, "catches")
   drag(tab, top_burr, vec(0.0, -200.0))
@@ -132,6 +142,20 @@ test "the notes compare a straight pull with a rolling peel" {
   expect tab.texts(css("#last-straight dd")) == pull
   expect number_in(pull[0]) > 2.0 * number_in(peel[0]) > 0.0
   expect number_in(pull[2]) > 2.0 * number_in(peel[2])
+}
+
+test "the cards give the figures of a pull and of a peel of the burr that was pressed in" {
+  set_time_limit(120s)
+  (key, card, other, figures) = each(
+    ("s", "straight", "rolled", "1.44 N, freed 19 hooks, cloth lifted 26 mm"),
+    ("r", "rolled", "straight", "0.23 N, freed 19 hooks, cloth lifted 1 mm"),
+  )
+  tab = open_page()
+  press_keys(tab, [("p", 2s)])
+  expect figure(tab, "catches") == 19
+  press_keys(tab, [(key, 3s)])
+  expect tab.texts(css("#last-{card} dd")).join(", ") == figures
+  expect tab.texts(css("#last-{other} dd")) == untried
 }
 
 fn number_in(text: Str) -> F64 { text.words().list().filter_map(word => word.to_float())[0] }

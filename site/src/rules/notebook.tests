@@ -38,6 +38,20 @@ test "a removal is noted under its own style, with its peak strain, its lift and
   }
 }
 
+test "a peel is noted while the burr is still in the hand" {
+  var sitting = pressed(1)
+  start = sitting.scene.burrs[3].position
+  sitting.pointer_down(1, start, 40.0)
+  for frame in 1..=60 {
+    sitting.pointer_move(1, start + vec(280.0, -40.0) * (F64(frame) / 60.0))
+    sitting.advance(1.0 / 60.0)
+  }
+
+  expect sitting.scene.hand?.burr == 3 and sitting.notes.latest.keys() == [Style.rolled]
+  peel = sitting.notes.latest[:rolled]
+  expect peel.newtons.is_near(0.27, 0.01) and peel.hooks == 19
+}
+
 test "a pull that's given up isn't noted" {
   var sitting = pressed(1)
   sitting.perform(:pull)
