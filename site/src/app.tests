@@ -158,6 +158,17 @@ test "the cards give the figures of a pull and of a peel of the burr that was pr
   expect tab.texts(css("#last-{other} dd")) == untried
 }
 
+test "when nothing comes off, the cards stay empty and neither removal counts as tried" {
+  set_time_limit(120s)
+  tab = open_page()
+  press_keys(tab, [("t", 600ms), ("t", 1600ms), ("p", 3s)])
+  expect figure(tab, "stuck") == 5
+  expect tab.texts(css(".removals dd")) == untried + untried
+
+  // The third pip is the pull's, and the fourth the peel's.
+  expect [3, 4].all(place => tab.count(css(".pips :nth-child({place}):not(.done)")) == 1)
+}
+
 fn number_in(text: Str) -> F64 { text.words().list().filter_map(word => word.to_float())[0] }
 
 test "doing what each hint says leads to the next" {

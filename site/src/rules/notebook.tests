@@ -1,7 +1,7 @@
 import random
 import ./gesture { Move }
 import ./helpers { greatest_lift }
-import ./plane { Vec, heading, step_time, vec }
+import ./plane { Vec, heading, step_time, steps_per_second, vec }
 import ./play { Play }
 
 fn pressed(seed: Int) -> Play {
@@ -50,6 +50,21 @@ test "a peel is noted while the burr is still in the hand" {
   expect sitting.scene.hand?.burr == 3 and sitting.notes.latest.keys() == [Style.rolled]
   peel = sitting.notes.latest[:rolled]
   expect peel.newtons.is_near(0.27, 0.01) and peel.hooks == 19
+}
+
+test "a burr that's swiped along the sleeve, and skips but stays on, isn't noted" {
+  var sitting = pressed(1), clear_steps = 0, longest_skip = 0
+  start = sitting.scene.burrs[3].position
+  sitting.pointer_down(1, start, 40.0)
+  sitting.pointer_move(1, start - vec(280.0, 0.0))
+  for _ in 0..4 * steps_per_second {
+    sitting.advance(step_time)
+    clear_steps = if sitting.scene.footing(3) is none { clear_steps + 1 } else { 0 }
+    longest_skip = max(longest_skip, clear_steps)
+  }
+
+  expect 0.0 < F64(longest_skip) * step_time <= 0.12 and clear_steps == 0
+  expect sitting.notes.latest.size == 0
 }
 
 test "a pull that's given up isn't noted" {
