@@ -1,4 +1,4 @@
-import random
+import random { Rng }
 import ./gesture { Move }
 import ./helpers { greatest_lift }
 import ./plane { Vec, heading, step_time, steps_per_second, vec }
@@ -133,4 +133,91 @@ test "a removal is noted by the way that the burr was dragged, however long the 
 
   // The rest came off by one last hook, which isn't worth a note.
   expect noted >= 40
+}
+
+// The burr in the hand lost its last hold on the sleeve in this step. `clear_for` is the number of
+// steps that went by before it next had one, or before the session ended.
+data Parting { burr: Int, step: Int, clear_for: Int = 0, is_over: Bool = false }
+
+// A card changed in this step, or its hint came to count as tried.
+data Entry { style: Style, step: Int }
+
+// A drawn sitting, and what was seen of it from outside the notebook.
+data Session { partings: List<Parting> = [], entries: List<Entry> = [] }
+
+const least_clear_steps = 15 * steps_per_second / 100
+
+// Whatever the pointer was doing, it lets go first.
+fn act(edit sitting: Play, edit rng: Rng) {
+  sitting.pointer_up(1)
+  match rng.below(6) {
+    0 => {}
+    1 => sitting.throw_next()
+    2 | 3 => sitting.perform(Move.all[rng.below(3)])
+    else => {
+      id = rng.choice(sitting.scene.stuck_burrs()) else return
+      start = sitting.scene.burrs[id].position
+      sitting.pointer_down(1, start, 40.0)
+      sitting.pointer_move(1, start + vec(200.0 * rng.normal(), 60.0 * rng.normal()))
+    }
+  }
+}
+
+fn card(sitting: Play, style: Style) -> (Removal?, Bool) {
+  (
+    sitting.notes.latest.get(style),
+    sitting.learned.has(if style == :rolled { :roll } else { :pull }),
+  )
+}
+
+fn draw_session(seed: Int) -> Session {
+  var sitting = Play(seed), rng = random.new(seed), session = Session {}
+  for _ in 0..rng.below(7) {
+    sitting.advance(0.4)
+    sitting.throw_next()
+  }
+
+  for step in 0..10 * steps_per_second {
+    // The player is quick to do something else just after a burr has come clear.
+    is_hasty = session.partings.any(it => step - it.step < least_clear_steps)
+    if rng.chance(if is_hasty { 0.01 } else { 0.002 }) { act(edit sitting, edit rng) }
+
+    (cards, was_stuck) = (Style.all.map(style => card(sitting, style)), sitting.scene.stuck_burrs())
+    sitting.advance(step_time)
+    stuck = sitting.scene.stuck_burrs()
+    for edit parting in session.partings {
+      if stuck.has(parting.burr) { parting.is_over = true }
+      if not parting.is_over { parting.clear_for += 1 }
+    }
+
+    if sitting.scene.hand?.burr is some(id) and was_stuck.has(id) and not stuck.has(id) {
+      session.partings.push(Parting { burr: id, step })
+    }
+
+    for index, style in Style.all {
+      if card(sitting, style) != cards[index] { session.entries.push(Entry { style, step }) }
+    }
+  }
+
+  session
+}
+
+// The parting whose burr has really come off just as this entry is made, if there is one.
+fn Session.cause_of(self, entry: Entry) -> Parting? {
+  @partings.first_where(
+    it => it.step + least_clear_steps == entry.step and it.clear_for >= least_clear_steps
+  )
+}
+
+test "a card or its hint changes only as a burr completes 0.15 seconds clear of the sleeve" {
+  set_time_limit(120s)
+  var entries = 0, skips = 0
+  for seed in 0..40 {
+    session = draw_session(seed)
+    for entry in session.entries { expect session.cause_of(entry) is not none }
+    entries += session.entries.size
+    skips += session.partings.count(it => it.is_over and it.clear_for < least_clear_steps)
+  }
+
+  expect entries >= 30 and skips >= 30
 }
