@@ -98,6 +98,7 @@ test "holding a move's key down still takes the burr off" {
   }
 
   tab.key_up("s")
+  wait(200ms)
   expect tab.texts(css("#last-straight dd")).has("freed 7 hooks")
 }
 

@@ -12,6 +12,9 @@ const units_per_millimeter = 3.0
 pub const trace_length = 120
 const steps_per_sample = 16
 
+// A burr has come off once it has stayed clear of the sleeve for this many steps, which is 0.15 s.
+const steps_to_come_off = 72
+
 // A burr that has turned this far since its last fresh catch, in radians, was rolled off.
 const rolling_turn = 0.6
 
@@ -34,10 +37,15 @@ type Hold { releases: Int, loops: Int = 0, newtons: F64 = 0.0, millimeters: F64 
 // The work on one burr since it last caught a loop.
 type Attempt { burr: Int, first: Burr, loops: Int, so_far: Removal = Removal {} }
 
+// A removal that isn't noted yet, since its burr may still take hold again.
+type Pending { burr: Int, style: Style, removal: Removal, steps_clear: Int = 0 }
+  claim 0 <= @steps_clear < steps_to_come_off
+
 pub type Notebook {
   pub readonly trace: List<Sample> = [],
   pub readonly latest: Map<Style, Removal> = Map(),
   attempt: Attempt? = none,
+  pending: List<Pending> = [],
   steps_traced: Int = 0,
 }
 
@@ -45,6 +53,43 @@ pub fn Notebook.new() -> Notebook { Notebook {} }
 
 // Call this after each step of the world, with the strands that slipped in it.
 pub fn Notebook.observe(edit self, scene: World, slipped: [Strand]) {
+  // A card changes only to a removal whose burr has now been clear for 72 steps.
+  claim every style: Style {
+    identical(@latest.get(style), old @latest.get(style)) or any waiting in old @pending {
+      waiting.style == style
+        and identical(@latest.get(style), some(waiting.removal))
+        and waiting.steps_clear + 1 >= 72
+        and scene.footing(waiting.burr) is none
+    }
+  }
+
+  // That count starts at 0 with the burr in the hand, and goes on only while the burr is clear.
+  claim every later in @pending {
+    (later.steps_clear == 0 and scene.hand?.burr == later.burr) or any earlier in old @pending {
+      identical(earlier, Pending { ..later, steps_clear: earlier.steps_clear })
+        and later.steps_clear == earlier.steps_clear + 1
+        and scene.footing(earlier.burr) is none
+    }
+  }
+
+  @watch_pending(scene)
+  @watch_hand(scene, slipped)
+}
+
+// By now these burrs may have been let go, and the hand may have another.
+fn Notebook.watch_pending(edit self, scene: World) {
+  for waiting in replace(edit @pending, []) {
+    if scene.footing(waiting.burr) is not none { continue }
+    steps_clear = waiting.steps_clear + 1
+    if steps_clear < steps_to_come_off {
+      @pending.push(Pending { ..waiting, steps_clear })
+    } else {
+      @latest[waiting.style] = waiting.removal
+    }
+  }
+}
+
+fn Notebook.watch_hand(edit self, scene: World, slipped: [Strand]) {
   id = scene.hand?.burr else {
     @attempt = none
     return
@@ -109,7 +154,8 @@ fn Notebook.finish(edit self, attempt: Attempt, body: Burr) {
 
   // A burr that only brushed the nap on its way past isn't worth a note.
   if attempt.so_far.hooks < 2 { return }
-  @latest[style_of(attempt.first, body)] = attempt.so_far
+  style = style_of(attempt.first, body)
+  @pending.push(Pending { burr: attempt.burr, style, removal: attempt.so_far })
 }
 
 fn style_of(first: Burr, last: Burr) -> Style {

@@ -67,6 +67,42 @@ test "a burr that's swiped along the sleeve, and skips but stays on, isn't noted
   expect sitting.notes.latest.size == 0
 }
 
+fn run_until_clear(edit sitting: Play) {
+  while sitting.scene.footing(sitting.chosen) is not none { sitting.advance(step_time) }
+}
+
+type Meanwhile = hold_on | let_go | throw | press | roll | take_another
+
+test "a removal is noted after 0.15 seconds, whatever the hand does meanwhile" {
+  var sitting = pressed(1)
+  sitting.perform(:pull)
+  run_until_clear(edit sitting)
+  match each(Meanwhile.all) {
+    :hold_on => {}
+    :let_go => sitting.interrupt()
+    :throw => sitting.throw_next()
+    :press => sitting.perform(:press)
+    :roll => sitting.perform(:roll)
+    :take_another => sitting.pointer_down(1, sitting.scene.burrs[6].position, 40.0)
+  }
+
+  for _ in 1..least_clear_steps { sitting.advance(step_time) }
+  expect sitting.notes.latest.size == 0 and not sitting.learned.has(:pull)
+  sitting.advance(step_time)
+  expect sitting.notes.latest.keys() == [Style.straight] and sitting.learned.has(:pull)
+  expect sitting.notes.latest[:straight].hooks == 19
+}
+
+test "a note stays when its burr lands on the sleeve again" {
+  var sitting = pressed(1)
+  sitting.perform(:pull)
+  run_until_clear(edit sitting)
+  sitting.interrupt()
+  sitting.advance(3.0)
+  expect sitting.scene.footing(3) == :top
+  expect sitting.notes.latest[:straight].hooks == 19
+}
+
 test "a pull that's given up isn't noted" {
   var sitting = pressed(1)
   sitting.perform(:pull)
@@ -89,13 +125,15 @@ test "the trace keeps to its length, and stands still when nothing is held" {
 // Takes hold of the burr and drags it this far, again and again, until it's off the sleeve. Each
 // stroke takes this many frames.
 fn work_off(edit sitting: Play, id: Int, stroke: Vec, frames: Int = 1) {
+  var clear_frames = 0
   for _ in 0..20 {
     start = sitting.scene.burrs[id].position
     sitting.pointer_down(1, start, 40.0)
     for frame in 1..=60 {
       sitting.pointer_move(1, start + stroke * min(F64(frame) / F64(frames), 1.0))
       sitting.advance(1.0 / 60.0)
-      if sitting.scene.footing(id) is none { return }
+      clear_frames = if sitting.scene.footing(id) is none { clear_frames + 1 } else { 0 }
+      if clear_frames == 2 { return carry_away(edit sitting, start) }
     }
 
     sitting.pointer_up(1)
@@ -103,10 +141,17 @@ fn work_off(edit sitting: Play, id: Int, stroke: Vec, frames: Int = 1) {
   }
 }
 
+// Lifts the burr well away from the arm, since one that takes hold again at once hasn't come off.
+fn carry_away(edit sitting: Play, from: Vec) {
+  sitting.pointer_move(1, from + vec(0.0, if from.y < 400.0 { -200.0 } else { 200.0 }))
+  sitting.advance(0.2)
+}
+
 test "a burr that's rolled off in short strokes isn't noted as a straight pull" {
   var sitting = Play(1)
   sitting.advance(1.5)
-  work_off(edit sitting, 6, vec(-30.0, 0.0))
+  (id, length) = each((6, 30.0), (3, 25.0))
+  work_off(edit sitting, id, vec(-length, 0.0))
   expect sitting.notes.latest.keys() == [Style.rolled]
 }
 
@@ -114,7 +159,7 @@ test "a removal is noted by the way that the burr was dragged, however long the 
   set_time_limit(120s)
   style = each(Style.all)
   var noted = 0
-  for seed in 0..60 {
+  for seed in 0..64 {
     var sitting = Play(seed), rng = random.new(seed)
     sitting.advance(1.5)
     (id, outward) = [(3, -1.0), (6, 1.0), (12, 1.0)][rng.below(3)]
