@@ -1,5 +1,6 @@
 import ./cloth { Cloth, Side, Spot }
 import ./plane { Vec, step_time, steps_per_second, vec }
+import ./play { Play }
 import ./world { World }
 
 // Burrs with even ids grow below the sleeve, and most of those with odd ids above it.
@@ -30,6 +31,19 @@ pub fn after_press(seed: Int, id: Int) -> World {
   scene.let_go()
   run(edit scene, 500ms)
   scene
+}
+
+// A sitting in which the player has thrown this many burrs, 0.6 s apart, and then waited 1.6 s.
+pub fn after_throws(seed: Int, throws: Int) -> Play {
+  var sitting = Play(seed)
+  sitting.advance(1.5)
+  for _ in 0..throws {
+    sitting.throw_next()
+    sitting.advance(0.6)
+  }
+
+  sitting.advance(1.0)
+  sitting
 }
 
 pub fn greatest_lift(sleeve: Cloth) -> F64 {

@@ -1,6 +1,6 @@
 import random { Rng }
 import ./gesture { Move }
-import ./helpers { greatest_lift }
+import ./helpers { after_throws, greatest_lift }
 import ./plane { Vec, heading, step_time, steps_per_second, vec }
 import ./play { Play }
 
@@ -36,6 +36,25 @@ test "a removal is noted under its own style, with its peak strain, its lift and
     :straight => expect removal.millimeters.is_near(peak_lift / 3.0, 1.0)
     :rolled => expect removal.millimeters < 4.0
   }
+}
+
+test "among clumps, Pull straight and Roll off each fill just their own card" {
+  (seed, throws, move, style) = each(
+    (13, 3, Move.pull, Style.straight),
+    (8, 4, Move.pull, Style.straight),
+    (132, 1, Move.roll, Style.rolled),
+  )
+  var sitting = after_throws(seed, throws)
+  sitting.perform(move)
+  sitting.advance(6.0)
+  expect sitting.notes.latest.keys() == [style]
+}
+
+test "Press on a burr that hangs from another fills neither card" {
+  var sitting = after_throws(53, 1)
+  sitting.perform(:press)
+  sitting.advance(3.0)
+  expect sitting.notes.latest.size == 0
 }
 
 test "a peel is noted while the burr is still in the hand" {
