@@ -201,25 +201,31 @@ test "a removal is noted by the way that the burr was dragged, however long the 
 
 // The burr in the hand lost its last hold on the sleeve in this step. `clear_for` is the number of
 // steps that went by before it next had one, or before the session ended.
-data Parting { burr: Int, step: Int, clear_for: Int = 0, is_over: Bool = false }
+data Parting { burr: Int, step: Int, button: Move?, clear_for: Int = 0, is_over: Bool = false }
 
 // A card changed in this step, or its hint came to count as tried.
 data Entry { style: Style, step: Int }
 
-// A drawn sitting, and what was seen of it from outside the notebook.
-data Session { partings: List<Parting> = [], entries: List<Entry> = [] }
+// A drawn sitting, and what was seen of it from outside the notebook. `button` is the one that last
+// took a burr, unless the pointer has taken one since.
+data Session { button: Move? = none, partings: List<Parting> = [], entries: List<Entry> = [] }
 
 const least_clear_steps = 15 * steps_per_second / 100
 
 // Whatever the pointer was doing, it lets go first.
-fn act(edit sitting: Play, edit rng: Rng) {
+fn Session.act(edit self, edit sitting: Play, edit rng: Rng) {
   sitting.pointer_up(1)
   match rng.below(6) {
     0 => {}
     1 => sitting.throw_next()
-    2 | 3 => sitting.perform(Move.all[rng.below(3)])
+    2 | 3 => {
+      move = Move.all[rng.below(3)]
+      if sitting.tally().stuck > 0 { @button = move }
+      sitting.perform(move)
+    }
     else => {
       id = rng.choice(sitting.scene.stuck_burrs()) else return
+      @button = none
       start = sitting.scene.burrs[id].position
       sitting.pointer_down(1, start, 40.0)
       sitting.pointer_move(1, start + vec(200.0 * rng.normal(), 60.0 * rng.normal()))
@@ -244,7 +250,7 @@ fn draw_session(seed: Int) -> Session {
   for step in 0..10 * steps_per_second {
     // The player is quick to do something else just after a burr has come clear.
     is_hasty = session.partings.any(it => step - it.step < least_clear_steps)
-    if rng.chance(if is_hasty { 0.01 } else { 0.002 }) { act(edit sitting, edit rng) }
+    if rng.chance(if is_hasty { 0.01 } else { 0.002 }) { session.act(edit sitting, edit rng) }
 
     (cards, was_stuck) = (Style.all.map(style => card(sitting, style)), sitting.scene.stuck_burrs())
     sitting.advance(step_time)
@@ -255,7 +261,7 @@ fn draw_session(seed: Int) -> Session {
     }
 
     if sitting.scene.hand?.burr is some(id) and was_stuck.has(id) and not stuck.has(id) {
-      session.partings.push(Parting { burr: id, step })
+      session.partings.push(Parting { burr: id, step, button: session.button })
     }
 
     for index, style in Style.all {
@@ -284,4 +290,20 @@ test "a card or its hint changes only as a burr completes 0.15 seconds clear of 
   }
 
   expect entries >= 30 and skips >= 30
+}
+
+test "whatever is stuck where, a button fills no card but its own, and Press has none" {
+  set_time_limit(120s)
+  var buttons = List<Move?>()
+  for seed in 0..40 {
+    session = draw_session(seed)
+    for entry in session.entries {
+      parting = session.cause_of(entry) else panic("a card changed, and nothing came off")
+      own_button = if entry.style == :straight { Move.pull } else { Move.roll }
+      expect parting.button is none or parting.button == own_button
+      buttons.push(parting.button)
+    }
+  }
+
+  expect [Move.pull, Move.roll].all(move => buttons.count(it => it == move) >= 5)
 }
