@@ -1,5 +1,6 @@
 // Measurements of what it takes to get a burr off. They only watch the world, and never change it.
 import ./burr { Burr }
+import ./gesture { Move }
 import ./plane { distance }
 import ./strands { Strand }
 import ./world { World }
@@ -51,8 +52,9 @@ pub type Notebook {
 
 pub fn Notebook.new() -> Notebook { Notebook {} }
 
-// Call this after each step of the world, with the strands that slipped in it.
-pub fn Notebook.observe(edit self, scene: World, slipped: [Strand]) {
+// Call this after each step of the world, with the strands that slipped in it. `move` is the
+// button's move that has the hand, and is none for a pointer.
+pub fn Notebook.observe(edit self, scene: World, slipped: [Strand], move: Move?) {
   // A card changes only to a removal whose burr has now been clear for 72 steps.
   claim every style: Style {
     identical(@latest.get(style), old @latest.get(style)) or any waiting in old @pending {
@@ -72,8 +74,15 @@ pub fn Notebook.observe(edit self, scene: World, slipped: [Strand]) {
     }
   }
 
+  // A removal that a button makes is bound for that button's own card, and Press has none.
+  claim every waiting in @pending {
+    if waiting.steps_clear == 0 and move is not none {
+      (move == :pull and waiting.style == :straight) or (move == :roll and waiting.style == :rolled)
+    }
+  }
+
   @watch_pending(scene)
-  @watch_hand(scene, slipped)
+  @watch_hand(scene, slipped, move)
 }
 
 // By now these burrs may have been let go, and the hand may have another.
@@ -89,7 +98,7 @@ fn Notebook.watch_pending(edit self, scene: World) {
   }
 }
 
-fn Notebook.watch_hand(edit self, scene: World, slipped: [Strand]) {
+fn Notebook.watch_hand(edit self, scene: World, slipped: [Strand], move: Move?) {
   id = scene.hand?.burr else {
     @attempt = none
     return
@@ -106,7 +115,7 @@ fn Notebook.watch_hand(edit self, scene: World, slipped: [Strand]) {
   @attempt = attempt
 
   // A burr that's torn from its clump holds no wool either, but hasn't come off any.
-  if hold.loops == 0 and hold.releases > 0 { @finish(attempt, scene.burrs[id]) }
+  if hold.loops == 0 and hold.releases > 0 { @finish(attempt, scene.burrs[id], move) }
 }
 
 fn hold_of(scene: World, id: Int, slipped: [Strand]) -> Hold {
@@ -148,13 +157,21 @@ fn Notebook.add_sample(edit self) {
   if @trace.size > trace_length { _ = @trace.remove(0) }
 }
 
-fn Notebook.finish(edit self, attempt: Attempt, body: Burr) {
+fn Notebook.finish(edit self, attempt: Attempt, body: Burr, move: Move?) {
   // A flat stretch of the trace sets this removal apart from the next.
   for _ in 0..4 { @add_sample() }
 
   // A burr that only brushed the nap on its way past isn't worth a note.
   if attempt.so_far.hooks < 2 { return }
-  style = style_of(attempt.first, body)
+
+  // In a clump, a button's burr may turn any way, so only a pointer's is judged by how it moved.
+  style = match move {
+    some(:pull) => Style.straight
+    some(:roll) => Style.rolled
+    some(:press) => return
+    none => style_of(attempt.first, body)
+  }
+
   @pending.push(Pending { burr: attempt.burr, style, removal: attempt.so_far })
 }
 

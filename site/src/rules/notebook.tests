@@ -57,6 +57,20 @@ test "Press on a burr that hangs from another fills neither card" {
   expect sitting.notes.latest.size == 0
 }
 
+test "when one move takes over from another, the removal belongs to the one that ends it" {
+  var sitting = pressed(1)
+  sitting.perform(:pull)
+  while sitting.held_strands().any(strand => strand.holds()) { sitting.advance(step_time) }
+
+  // The last hook is overloaded, and so goes in the next step, whatever is done.
+  move = each(Move.all)
+  sitting.perform(move)
+  sitting.advance(0.2)
+  expect sitting.scene.footing(3) is none
+  expect sitting.notes.latest.has(:straight) == (move == :pull)
+  expect sitting.notes.latest.has(:rolled) == (move == :roll)
+}
+
 test "a peel is noted while the burr is still in the hand" {
   var sitting = pressed(1)
   start = sitting.scene.burrs[3].position

@@ -84,9 +84,15 @@ pub fn Play.next_lesson(self) -> Lesson? {
 
 // Returns the strands that slipped.
 fn Play.step(edit self) -> List<Strand> {
+  // The notes are told which button has the hand.
+  claim before Notebook.observe(_, scene, _, told) {
+    if old @control is :performing(begun) and scene.hand is not none { told == begun.move }
+  }
+
   @steer_gesture()
   slipped = @scene.step()
-  @notes.observe(@scene, slipped)
+  move: Move? = if @control is :performing(motion) { motion.move } else { none }
+  @notes.observe(@scene, slipped, move)
   for strand in slipped { @lead_lens_to_fuzz(strand) }
   slipped
 }
