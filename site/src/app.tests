@@ -70,6 +70,15 @@ test "pressing adds catches, and pulling the burr off leaves those loops standin
   expect figure(tab, "standing") >= pressed
 }
 
+test "Press on a burr that only hangs from another presses in the one that holds the wool" {
+  set_time_limit(120s)
+  tab = open_page()
+  press_keys(tab, [("t", 1s), ("t", 1s), ("p", 3s)])
+  expect figure(tab, "stuck") == 5 and figure(tab, "catches") >= 10
+  expect tab.texts(css(".removals dd")) == untried + untried
+  expect tab.texts(css(".hint strong")) == ["Pull it straight off."]
+}
+
 test "the buttons and the keys clear the sleeve, and then there's nothing to pull" {
   set_time_limit(120s)
   tab = open_page()

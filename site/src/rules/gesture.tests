@@ -1,3 +1,5 @@
+import ./helpers { after_throws }
+import ./plane { distance }
 import ./play { Play }
 
 fn after(seed: Int, moves: [Move]) -> Play {
@@ -16,6 +18,31 @@ test "a press leaves the burr on the sleeve with more catches" {
   pressed = after(seed, [:press])
   expect pressed.tally().catches > after(seed, []).tally().catches
   expect pressed.scene.hand is none and pressed.tally().stuck == 3
+}
+
+test "Press chooses the burr that holds the wool, and the lens and the count follow it" {
+  var sitting = after(1, [])
+  for _ in 0..2 {
+    sitting.throw_next()
+    sitting.advance(1.0)
+  }
+
+  expect sitting.scene.catches.clump_of(sitting.chosen) == [11, 2]
+  expect [11, 2].map(id => sitting.scene.catches.loops_held_by(id)) == [0, 7]
+  sitting.perform(:press)
+  sitting.advance(3.0)
+  catches = sitting.scene.catches
+  expect sitting.tally().stuck == 5 and sitting.chosen == 2 and catches.loops_held_by(2) >= 10
+  expect sitting.tally().catches == catches.loops_held_by(2) + catches.tangles_of(2)
+  expect sitting.held_strands()
+    .all(it => distance(it.tip, sitting.lens.center) < sitting.lens.radius)
+}
+
+test "Press doesn't knock a pair of burrs off" {
+  var sitting = after_throws(53, 1)
+  sitting.perform(:press)
+  sitting.advance(3.0)
+  expect sitting.tally().stuck == 4
 }
 
 test "a pull or a roll takes off the chosen burr, and then moves on to the others" {
