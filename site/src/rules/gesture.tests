@@ -45,6 +45,37 @@ test "Press doesn't knock a pair of burrs off" {
   expect sitting.tally().stuck == 4
 }
 
+// The burr that's chosen once this one has been tapped, and the move has been asked for.
+fn taken_by(move: Move, take sitting: Play, id: Int) -> Int {
+  sitting.pointer_down(1, sitting.scene.burrs[id].position, 40.0)
+  sitting.pointer_up(1)
+  sitting.perform(move)
+  expect sitting.scene.hand?.burr == sitting.chosen
+  sitting.chosen
+}
+
+test "Press takes the clump's nearest burr that's in the wool, and the other moves the chosen one" {
+  set_time_limit(120s)
+  var with_a_choice = 0
+  for seed in 0..40 {
+    sitting = after_throws(seed, 11)
+    scene = sitting.scene
+    in_wool = scene.catches.all.filter(it => it.is_in_wool()).map(it => it.hook.burr)
+    for id in scene.stuck_burrs() {
+      expect taken_by(:pull, sitting, id) == id and taken_by(:roll, sitting, id) == id
+      (taken, clump) = (taken_by(:press, sitting, id), scene.catches.clump_of(id))
+      expect in_wool.has(taken) and clump.has(taken)
+
+      gaps = scene.burrs.map(body => distance(body.position, scene.burrs[id].position))
+      others = clump.filter(other => other != taken and in_wool.has(other))
+      expect others.all(other => gaps[other] >= gaps[taken])
+      if taken != id and not others.is_empty() { with_a_choice += 1 }
+    }
+  }
+
+  expect with_a_choice >= 40
+}
+
 test "a pull or a roll takes off the chosen burr, and then moves on to the others" {
   (seed, move) = (each(0..3), each(Move.pull, Move.roll))
   expect after(seed, [move]).scene.stuck_burrs() == [6, 12]

@@ -21,6 +21,11 @@ pub spec fn is_uncaught(all: [Catch], id: Int) -> Bool {
   every caught in all { not belongs_to(caught, id) }
 }
 
+// One of the burr's own hooks is in a loop. Hanging from a burr that has one doesn't count.
+pub spec fn holds_wool(all: [Catch], id: Int) -> Bool {
+  any caught in all { caught.hook.burr == id and caught.anchor is :wool(_) }
+}
+
 // The hook is on a burr that has left its stalk, and holds one of the sleeve's loops or another
 // such burr.
 pub spec fn is_real(caught: Catch, stalks: [Stalk], loop_count: Int) -> Bool {

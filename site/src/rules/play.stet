@@ -6,7 +6,7 @@ import ./gesture { Gesture, Move }
 import ./grip
 import ./lens { Lens }
 import ./lessons { Lesson }
-import ./meaning { catches_of }
+import ./meaning { catches_of, holds_wool }
 import ./notebook { Notebook }
 import ./plane { Vec, distance, step_time, vec }
 import ./strands { Strand }
@@ -210,6 +210,19 @@ pub fn Play.throw_next(edit self) {
 
 // Makes a move with the chosen burr or, if that's not on the sleeve, with one that is.
 pub fn Play.perform(edit self, move: Move) {
+  // Press only ever takes a burr that holds wool itself.
+  claim if move == :press and not identical(self, old self) {
+    @scene.hand?.burr == @chosen and holds_wool(@scene.catches.all, @chosen)
+  }
+
+  // No move leaves the chosen burr's clump while that's on the sleeve.
+  claim if old @scene.stuck_burrs().has(old @chosen) {
+    @chosen == old @chosen or old @scene.catches.clump_of(old @chosen).has(@chosen)
+  }
+
+  // Starting a move makes and ends no catch. That's left to the world's steps.
+  claim identical(@scene.catches, old @scene.catches)
+
   if @control is :dragging(_) { return }
 
   // A key that's held down repeats, and a move that kept starting again would get nowhere.
