@@ -228,13 +228,23 @@ pub fn Play.perform(edit self, move: Move) {
   // A key that's held down repeats, and a move that kept starting again would get nowhere.
   if @control is :performing(motion) and motion.move == move { return }
   stuck = @scene.stuck_burrs()
-  id = if stuck.has(@chosen) { @chosen } else { stuck.first() else return }
+  wanted = if stuck.has(@chosen) { @chosen } else { stuck.first() else return }
+  id = if move == :press { @nearest_in_wool(wanted) } else { wanted }
   side = @scene.footing(id) else panic("a stuck burr has a footing")
   start = @scene.burrs[id].position
   @interrupt()
   @choose(id)
   @control = :performing(Gesture(move, start, side, @way_to_roll(start)))
   @scene.grab(id, start)
+}
+
+// The burr of this one's clump that's nearest to it and holds wool, which may be itself. Pressing
+// one that only hangs there would drive it into its neighbor, and could knock them both off.
+fn Play.nearest_in_wool(self, id: Int) -> Int {
+  holders = @scene.catches.clump_of(id).filter(member => @scene.catches.loops_held_by(member) > 0)
+  center = @scene.burrs[id].position
+  holders.min_by(member => distance(@scene.burrs[member].position, center))
+    else panic("a stuck burr's clump holds wool")
 }
 
 // A burr is rolled to the right, unless it would run into another there.
