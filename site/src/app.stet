@@ -2,8 +2,10 @@ import widgets/tooltips
 import ./controls { Controls }
 import ./hint { Hint }
 import ./panel { Panel }
-import ./sound
+import ./sound { Speaker, WebAudio }
 import ./stage { Stage }
+
+with Speaker = WebAudio {}
 
 view Page() {
   <main

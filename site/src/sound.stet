@@ -4,6 +4,11 @@ import ./rules/play { Snap }
 
 const tick_length = 0.02
 
+// The ticks go through a port, so that a test can count them. `start` is by the audio clock.
+pub port Speaker {
+  tick(start: F64, force: F64)
+}
+
 pub var is_on = true
 var audio: AudioContext? = none
 
@@ -20,15 +25,26 @@ pub action wake() {
 }
 
 pub fn crackle(snaps: [Snap], rate: F64) {
+  claim if not old @is_on { Speaker.tick never called }
+
   context = @audio else return
   if not @is_on or context.state != :running { return }
   for snap in snaps {
-    tick(context, context.current_time + snap.delay / rate, snap.force)
+    Speaker.tick(context.current_time + snap.delay / rate, snap.force)
+  }
+}
+
+pub data WebAudio {}
+
+pub WebAudio is Speaker {
+  fn tick(self, start: F64, force: F64) {
+    context = sound.audio else panic("there are no ticks until the sound has woken")
+    play_tick(context, start, force)
   }
 }
 
 // A fiber that was stretched further snaps back louder and lower.
-fn tick(context: AudioContext, start: F64, force: F64) {
+fn play_tick(context: AudioContext, start: F64, force: F64) {
   end = start + tick_length
   tone = OscillatorNode(context, type: :triangle)
   tone.frequency.set_value_at_time(5200.0 - 2600.0 * force + F64(Random.below(900)), start)
