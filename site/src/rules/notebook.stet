@@ -7,7 +7,7 @@ import ./world { World }
 
 // These make a burr about 2 cm across, and give it about the grip of a real one.
 const load_per_newton = 25_000.0
-const units_per_millimeter = 3.0
+pub const units_per_millimeter = 3.0
 
 // The trace has the last four seconds of work, at 30 samples a second.
 pub const trace_length = 120

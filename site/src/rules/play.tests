@@ -147,6 +147,22 @@ test "the loops left standing are just those that a hook has let go, and none ha
   expect taken_again >= 10
 }
 
+test "the burr that was pressed in draws out 42 mm of wool if it's pulled, and 12 if it's peeled" {
+  (move, millimeters) = each((Move.pull, 42.0), (Move.roll, 12.0))
+  var sitting = settled(), drawn = 0.0
+  sitting.perform(:press)
+  sitting.advance(2.0)
+  before = sitting.scene.loops.sum(fiber => fiber.length())
+  sitting.perform(move)
+  for _ in 0..3 * plane.steps_per_second {
+    _ = sitting.step()
+    drawn += sitting.scene.just_drawn
+  }
+
+  expect drawn.is_near(sitting.scene.loops.sum(fiber => fiber.length()) - before, 1e-6)
+  expect (drawn / notebook.units_per_millimeter).round() == millimeters
+}
+
 // Throws, makes a move, or drags a burr wildly about, even off the stage.
 fn act_roughly(edit sitting: Play, edit rng: Rng) {
   match rng.below(4) {

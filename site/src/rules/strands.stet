@@ -13,7 +13,7 @@ pub const tangle_slack = 11.0
 const wool_stiffness = 250.0
 const spine_stiffness = 900.0
 
-pub data Strand { caught: Catch, tip: Vec, root: Vec, load: F64, angle: F64 }
+pub data Strand { caught: Catch, tip: Vec, root: Vec, load: F64, angle: F64 } where not (load < 0.0)
 
 // A strand's load and angle come from its own two ends, and from no other strand.
 pub fn measure(caught: Catch, burrs: [Burr], loops: [Loop], sleeve: Cloth) -> Strand {

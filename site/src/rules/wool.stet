@@ -20,7 +20,7 @@ pub data Loop {
   // This goes from 0, as it was knitted, to 1 when it's drawn right out and stands upright.
   fuzz: F64 = 0.0,
   released_at: F64 = 0.0,
-}
+} where not (fuzz > 1.0)
 
 pub fn knit_loops(edit rng: Rng) -> List<Loop> {
   var loops = List<Loop>()
@@ -52,10 +52,15 @@ pub fn Loop.length(self) -> F64 { @knitted_length + @fuzz * longest_fuzz }
 
 pub fn Loop.is_standing(self) -> Bool { @fuzz > 0.0 }
 
-// The harder a loop was pulled before it slipped, the further it's left sticking out.
-pub fn Loop.tease(edit self, load: F64, now: F64) {
+// The harder a loop was pulled before it slipped, the further it's left sticking out. Returns how
+// much longer it has become.
+pub fn Loop.tease(edit self, load: F64, now: F64) -> ignorable F64 {
+  claim if not (load < 0.0) { not (result < 0.0) }
+
+  before = @fuzz
   @released_at = now
   @fuzz = min(@fuzz + load / grip.firmest, 1.0)
+  (@fuzz - before) * longest_fuzz
 }
 
 // How far a loop is swung aside, as it quivers after being let go.

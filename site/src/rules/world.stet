@@ -27,8 +27,11 @@ pub type World {
   pub readonly catches: Catches,
   pub readonly hand: Hand? = none,
   pub readonly time: F64 = 0.0,
+  // How much longer the loops got in the latest step, all together.
+  pub readonly just_drawn: F64 = 0.0,
   rng: Rng,
 }
+  claim not (@just_drawn < 0.0)
   claim @stalks.size == @burrs.size
   // A burr that's said to be on its stalk really is there, and not hanging in the air.
   claim every id in 0..@burrs.size {
@@ -286,10 +289,12 @@ fn World.release_overloaded(edit self) -> List<Strand> {
 }
 
 fn World.tease_loops(edit self, slipped: [Strand]) {
-  claim identical(self, World { ..old self, loops: @loops })
+  claim identical(self, World { ..old self, loops: @loops, just_drawn: @just_drawn })
 
+  @just_drawn = 0.0
   for strand in slipped {
-    if strand.caught.anchor is :wool(index) { @loops[index].tease(strand.load, @time) }
+    :wool(index) = strand.caught.anchor else continue
+    @just_drawn += @loops[index].tease(strand.load, @time)
   }
 }
 
