@@ -1,6 +1,8 @@
 import ./cloth { Cloth, Side, Spot }
+import ./hedges { Hedge }
 import ./plane { Vec, step_time, steps_per_second, vec }
 import ./play { Play }
+import ./walk { Walk }
 import ./world { World }
 
 // Burrs with even ids grow below the sleeve, and most of those with odd ids above it.
@@ -43,6 +45,15 @@ pub fn after_throws(seed: Int, throws: Int) -> Play {
   }
 
   sitting.advance(1.0)
+  sitting
+}
+
+pub fn walk_of(sitting: Play) -> Walk { sitting.walk else panic("this sitting is a walk") }
+
+// A walk whose clock has just started.
+pub fn at_the_start(hedge: Hedge) -> Play {
+  var sitting = play.walk_home(hedge)
+  while walk_of(sitting).phase == :arriving { sitting.advance(step_time) }
   sitting
 }
 

@@ -4,12 +4,14 @@ import ./burr
 import ./cloth { wrist_x }
 import ./gesture { Gesture, Move }
 import ./grip
+import ./hedges { Hedge }
 import ./lens { Lens }
 import ./lessons { Lesson }
 import ./meaning { catches_of, holds_wool }
 import ./notebook { Notebook }
 import ./plane { Vec, distance, step_time, vec }
 import ./strands { Strand }
+import ./walk { Walk }
 import ./world { World }
 
 // A pointer has tapped, and not dragged, if it strays no further than this share of the distance
@@ -36,6 +38,8 @@ pub type Play {
   pub readonly notes: Notebook = Notebook(),
   pub readonly learned: Set<Lesson> = Set(),
   pub readonly snaps: List<Snap> = [],
+  // This is none in free play.
+  pub readonly walk: Walk? = none,
   last_picked: Int? = none,
   control: Control = :idle,
   unspent_time: F64 = 0.0,
@@ -53,6 +57,20 @@ pub fn Play.new(seed: Int) -> Play {
   for (id, x) in [(12, 620.0), (6, 900.0), (3, 650.0)] { scene.throw(id, on_the_arm(x)) }
   Play { scene, chosen: 3, lens: Lens(vec(650.0, 300.0)), rng: random.stream(seed, 1) }
 }
+
+pub fn walk_home(hedge: Hedge) -> Play {
+  (first, x) = hedge.throws()[0]
+  Play {
+    scene: World(hedge.seed),
+    chosen: first,
+    lens: Lens(on_the_arm(x)),
+    walk: Walk(hedge),
+    rng: random.stream(hedge.seed, 1),
+  }
+}
+
+// Whether the player may take hold of burrs. In a walk, that's only while the clock runs.
+pub fn Play.is_open(self) -> Bool { @walk is none or @walk?.phase == :walking }
 
 fn on_the_arm(x: F64) -> Vec { vec(min(x, wrist_x - 110.0), 405.0) }
 
@@ -89,11 +107,13 @@ fn Play.step(edit self) -> List<Strand> {
     if old @control is :performing(begun) and scene.hand is not none { told == begun.move }
   }
 
+  if @walk?.due_throw() is some((id, x)) { @scene.throw(id, on_the_arm(x)) }
   @steer_gesture()
   slipped = @scene.step()
   move: Move? = if @control is :performing(motion) { motion.move } else { none }
   @notes.observe(@scene, slipped, move)
   for strand in slipped { @lead_lens_to_fuzz(strand) }
+  if edit @walk is some(trip) { trip.observe() }
   slipped
 }
 
@@ -138,7 +158,7 @@ pub fn Play.tally(self) -> Tally {
 pub fn Play.pointer_down(edit self, pointer: Int, point: Vec, radius: F64) {
   if @control is :dragging(drag) and drag.pointer != pointer { return }
   @interrupt()
-  id = @scene.burr_near(point, radius) else {
+  id = @burr_to_take(point, radius) else {
     @control = :looking(pointer)
     @lens.move_to(point)
     return
@@ -148,6 +168,11 @@ pub fn Play.pointer_down(edit self, pointer: Int, point: Vec, radius: F64) {
   would_throw = not @scene.is_picked(id)
   @control = :dragging(Drag { pointer, start: point, tap_radius: tap_share * radius, would_throw })
   @scene.grab(id, point)
+}
+
+fn Play.burr_to_take(self, point: Vec, radius: F64) -> Int? {
+  id = try @scene.burr_near(point, radius)
+  if @is_open() and (@walk is none or @scene.is_picked(id)) { id } else { none }
 }
 
 fn Play.choose(edit self, id: Int) {
@@ -197,11 +222,11 @@ pub fn Play.tap_under_lens(edit self) {
   @pointer_up(keyboard)
 }
 
-pub fn Play.can_throw(self) -> Bool { @scene.ids().any(id => not @scene.is_picked(id)) }
+pub fn Play.can_throw(self) -> Bool { @walk is none and @scene.ids().any(id => not @scene.is_picked(id)) }
 
 // Throws any burr from the hedge at the part of the sleeve that every screen shows.
 pub fn Play.throw_next(edit self) {
-  if @control is :dragging(_) { return }
+  if @control is :dragging(_) or @walk is not none { return }
   id = @rng.choice(@scene.ids().filter(id => not @scene.is_picked(id))) else return
   @interrupt()
   @choose(id)
@@ -223,7 +248,7 @@ pub fn Play.perform(edit self, move: Move) {
   // Starting a move makes and ends no catch. That's left to the world's steps.
   claim identical(@scene.catches, old @scene.catches)
 
-  if @control is :dragging(_) { return }
+  if @control is :dragging(_) or not @is_open() { return }
 
   // A key that's held down repeats, and a move that kept starting again would get nowhere.
   if @control is :performing(motion) and motion.move == move { return }
