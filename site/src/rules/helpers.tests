@@ -53,7 +53,7 @@ pub fn walk_of(sitting: Play) -> Walk { sitting.walk else panic("this sitting is
 // A walk whose clock has just started.
 pub fn at_the_start(hedge: Hedge) -> Play {
   var sitting = play.walk_home(hedge)
-  while walk_of(sitting).phase == :arriving { sitting.advance(step_time) }
+  while walk_of(sitting).phase is :arriving(_) { sitting.advance(step_time) }
   sitting
 }
 

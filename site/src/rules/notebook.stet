@@ -14,7 +14,7 @@ pub const trace_length = 120
 const steps_per_sample = 16
 
 // A burr has come off once it has stayed clear of the sleeve for this many steps, which is 0.15 s.
-const steps_to_come_off = 72
+pub const steps_to_come_off = 72
 
 // A burr that has turned this far since its last fresh catch, in radians, was rolled off.
 const rolling_turn = 0.6

@@ -21,8 +21,8 @@ const tap_share = 0.4
 // A browser gives no pointer this id.
 const keyboard = -2
 
-// A tap on a burr that was still on its stalk throws it.
-type Drag { pointer: Int, start: Vec, tap_radius: F64, would_throw: Bool }
+// It's a tap until the pointer strays. A tap on a burr that was still on its stalk throws it.
+type Drag { pointer: Int, start: Vec, tap_radius: F64, was_on_stalk: Bool, is_tap: Bool = true }
 
 // Only one thing has the hand at a time.
 type Control = idle | dragging(Drag) | looking(pointer: Int) | performing(Gesture)
@@ -113,7 +113,8 @@ fn Play.step(edit self) -> List<Strand> {
   move: Move? = if @control is :performing(motion) { motion.move } else { none }
   @notes.observe(@scene, slipped, move)
   for strand in slipped { @lead_lens_to_fuzz(strand) }
-  if edit @walk is some(trip) { trip.observe() }
+  if edit @walk is some(trip) { trip.observe(@scene) }
+  if not @is_open() and @scene.hand is not none { @interrupt() }
   slipped
 }
 
@@ -165,8 +166,8 @@ pub fn Play.pointer_down(edit self, pointer: Int, point: Vec, radius: F64) {
   }
 
   @choose(id)
-  would_throw = not @scene.is_picked(id)
-  @control = :dragging(Drag { pointer, start: point, tap_radius: tap_share * radius, would_throw })
+  was_on_stalk = not @scene.is_picked(id)
+  @control = :dragging(Drag { pointer, start: point, tap_radius: tap_share * radius, was_on_stalk })
   @scene.grab(id, point)
 }
 
@@ -186,8 +187,13 @@ fn Play.choose(edit self, id: Int) {
 pub fn Play.pointer_move(edit self, pointer: Int, point: Vec) {
   if @control == :looking(pointer) { @lens.move_to(point) }
   if edit @control is :dragging(drag) and drag.pointer == pointer {
-    if distance(point, drag.start) > drag.tap_radius { drag.would_throw = false }
-    @scene.drag(point)
+    if drag.is_tap and distance(point, drag.start) > drag.tap_radius {
+      drag.is_tap = false
+      if edit @walk is some(trip) { trip.count_pick() }
+    }
+
+    // A tap is free in a walk, so it mustn't be able to work a burr loose.
+    if @walk is none or not drag.is_tap { @scene.drag(point) }
   }
 }
 
@@ -196,7 +202,7 @@ pub fn Play.pointer_up(edit self, pointer: Int) {
   // does.
   claim if old @control is :dragging(held) { (@scene.hand is none) == (held.pointer == pointer) }
 
-  if @control is :dragging(drag) and drag.pointer == pointer and drag.would_throw {
+  if @control is :dragging(drag) and drag.pointer == pointer and drag.is_tap and drag.was_on_stalk {
     target = on_the_arm(drag.start.x)
     @interrupt()
     @scene.throw(@chosen, target)
@@ -222,7 +228,9 @@ pub fn Play.tap_under_lens(edit self) {
   @pointer_up(keyboard)
 }
 
-pub fn Play.can_throw(self) -> Bool { @walk is none and @scene.ids().any(id => not @scene.is_picked(id)) }
+pub fn Play.can_throw(self) -> Bool {
+  @walk is none and @scene.ids().any(id => not @scene.is_picked(id))
+}
 
 // Throws any burr from the hedge at the part of the sleeve that every screen shows.
 pub fn Play.throw_next(edit self) {
@@ -261,6 +269,7 @@ pub fn Play.perform(edit self, move: Move) {
   @choose(id)
   @control = :performing(Gesture(move, start, side, @way_to_roll(start)))
   @scene.grab(id, start)
+  if edit @walk is some(trip) { trip.count_pick() }
 }
 
 // The burr of this one's clump that's nearest to it and holds wool, which may be itself. Pressing

@@ -1,29 +1,81 @@
 // One walk home. It counts the world's steps, so the frame rate makes no difference to it.
 import ./hedges { Hedge }
+import ./notebook { steps_to_come_off, units_per_millimeter }
+import ./plane { steps_per_second }
+import ./score { Cost, Count, Score }
+import ./world { World }
 
 // A burr leaves the hedge every 0.2 s, and the clock starts 1.2 s after the last.
 const steps_between_throws = 96
 const steps_to_settle = 576
 
-pub type Phase = arriving | walking
+pub type Phase = arriving(steps: Int) | walking | over
 
-// `steps` counts from the start of the phase.
-pub type Walk { pub readonly hedge: Hedge, pub readonly phase: Phase = :arriving, steps: Int = 0 }
+// A burr that hasn't come off. As in the notes, `steps_clear` is 0 in the step that frees its last
+// hook, so it's -1 while the burr is stuck.
+type Clinger { burr: Int, steps_clear: Int = -1 }
+
+pub type Walk {
+  pub readonly hedge: Hedge,
+  pub readonly phase: Phase = :arriving(0),
+  steps_walked: Int = 0,
+  clingers: List<Clinger> = [],
+  // The wool that's been drawn out, in the world's units.
+  drawn: F64 = 0.0,
+  picks: Count = 0,
+}
 
 pub fn Walk.new(hedge: Hedge) -> Walk { Walk { hedge } }
 
 // The throw that the hedge makes before the next step, if any.
 pub fn Walk.due_throw(self) -> (Int, F64)? {
-  if @phase != :arriving or @steps % steps_between_throws != 0 { return none }
-  @hedge.throws().get(@steps / steps_between_throws - 1)
+  :arriving(steps) = @phase else return none
+  if steps % steps_between_throws != 0 { return none }
+  @hedge.throws().get(steps / steps_between_throws - 1)
 }
 
 // Call this after each step of the world.
-pub fn Walk.observe(edit self) {
-  @steps += 1
-  if @phase == :arriving
-      and @steps == @hedge.throws().size * steps_between_throws + steps_to_settle {
-    @phase = :walking
-    @steps = 0
+pub fn Walk.observe(edit self, scene: World) {
+  match @phase {
+    :arriving(steps) => {
+      @watch_burrs(scene)
+      arrival = @hedge.throws().size * steps_between_throws + steps_to_settle
+      @phase = if steps + 1 < arrival { :arriving(steps + 1) } else { :walking }
+    }
+    :walking => {
+      @watch_burrs(scene)
+      @drawn += scene.just_drawn
+      @steps_walked += 1
+
+      // A burr is only back on its stalk if it has fallen out of the world.
+      have_all_fallen = scene.stalks.all(stalk => stalk is :bearing(_))
+      if have_all_fallen or @seconds_left() == 0 { @phase = :over }
+    }
+    :over => {}
   }
+}
+
+fn Walk.watch_burrs(edit self, scene: World) {
+  stuck = scene.stuck_burrs()
+  for earlier in replace(edit @clingers, stuck.map(burr => Clinger { burr })) {
+    steps_clear = earlier.steps_clear + 1
+    if stuck.has(earlier.burr) or steps_clear >= steps_to_come_off { continue }
+    @clingers.push(Clinger { ..earlier, steps_clear })
+  }
+}
+
+pub fn Walk.count_pick(edit self) {
+  if @phase == :walking { @picks += 1 }
+}
+
+// This is rounded up, so it's only 0 when time is up.
+pub fn Walk.seconds_left(self) -> Int { @hedge.seconds - @steps_walked / steps_per_second }
+
+// How much of the way to the door has been walked, from 0 to 1.
+pub fn Walk.progress(self) -> F64 { F64(@steps_walked) / F64(@hedge.seconds * steps_per_second) }
+
+// The figures so far, which are the result once the walk is over.
+pub fn Walk.score(self) -> Score {
+  spent = Cost { wool: score.to_nearest(@drawn / units_per_millimeter), picks: @picks }
+  Score { burrs_left: @clingers.size, spent, allowed: @hedge.allowed }
 }

@@ -1,3 +1,4 @@
+import random
 import ./gesture { Move }
 import ./helpers { at_the_start, walk_of }
 import ./plane { Vec, vec }
@@ -17,6 +18,14 @@ fn tap(edit sitting: Play, place: Vec) {
   sitting.pointer_up(finger)
 }
 
+// The burrs left, the wool and the picks.
+fn figures(sitting: Play) -> (Int, Int, Int) {
+  now = walk_of(sitting).score()
+  (now.burrs_left, now.spent.wool, now.spent.picks)
+}
+
+fn picks(sitting: Play) -> Int { walk_of(sitting).score().spent.picks }
+
 test "neither the frame rate nor anything that the player does changes how the burrs arrive" {
   frame = 1.0 / each(10.0, 60.0)
   var sitting = play.walk_home(:thicket), frames = 0
@@ -32,9 +41,10 @@ test "neither the frame rate nor anything that the player does changes how the b
     frames += 1
   }
 
-  while walk_of(sitting).phase == :arriving { sitting.advance(plane.step_time) }
+  while walk_of(sitting).phase is :arriving(_) { sitting.advance(plane.step_time) }
   untouched = at_the_start(:thicket).scene
   expect sitting.scene.burrs == untouched.burrs and sitting.scene.catches == untouched.catches
+  expect figures(sitting) == (12, 0, 0)
 }
 
 test "in a walk, nothing takes a burr from its stalk" {
@@ -48,5 +58,184 @@ test "in a walk, nothing takes a burr from its stalk" {
   sitting.tap_under_lens()
   sitting.advance(1.0)
   expect sitting.scene.ids().filter(id => sitting.scene.is_picked(id)) == [5, 7, 8, 10]
-  expect not sitting.can_throw()
+  expect not sitting.can_throw() and figures(sitting) == (4, 0, 0)
+}
+
+test "left alone, the Gap is lost after just 20 seconds, and nothing changes that afterward" {
+  var sitting = at_the_start(:gap)
+  expect walk_of(sitting).seconds_left() == 20 and figures(sitting) == (4, 0, 0)
+  sitting.advance(19.999)
+  expect walk_of(sitting).phase == :walking and walk_of(sitting).seconds_left() == 1
+  sitting.advance(0.002)
+  ended = walk_of(sitting)
+  expect ended.phase == :over and ended.seconds_left() == 0 and ended.progress() == 1.0
+  expect figures(sitting) == (4, 0, 0) and ended.score().stars() == 0
+
+  sitting.perform(:roll)
+  drag(edit sitting, copy sitting.scene.burrs[7].position, vec(0.0, -100.0))
+  sitting.advance(3.0)
+  expect walk_of(sitting) == ended and sitting.tally().stuck == 4
+}
+
+test "a move or a drag is one pick, and a tap, a repeat or a look is none" {
+  var sitting = at_the_start(:gap)
+  place = copy sitting.scene.burrs[5].position
+  tap(edit sitting, place)
+  sitting.tap_under_lens()
+  drag(edit sitting, vec(800.0, 400.0), vec(100.0, 0.0))
+  sitting.pointer_up(finger)
+  expect picks(sitting) == 0
+
+  for _ in 0..9 {
+    sitting.perform(:press)
+    sitting.advance(0.1)
+  }
+
+  expect picks(sitting) == 1
+  drag(edit sitting, place, vec(100.0, 0.0))
+  for offset in [0.0, 100.0, 0.0] {
+    sitting.advance(0.1)
+    sitting.pointer_move(finger, place + vec(offset, 0.0))
+    sitting.perform(:pull)
+  }
+
+  sitting.pointer_up(finger)
+  expect picks(sitting) == 2
+
+  // A move that takes over from another has started too.
+  sitting.perform(:pull)
+  sitting.perform(:roll)
+  expect picks(sitting) == 4
+}
+
+test "taps that wobble choose a burr, and can't work it loose for free" {
+  var sitting = at_the_start(:gap)
+  for _ in 0..20 {
+    drag(edit sitting, copy sitting.scene.burrs[8].position, vec(15.0, 3.0))
+    sitting.advance(0.3)
+    sitting.pointer_up(finger)
+  }
+
+  expect sitting.chosen == 8 and figures(sitting) == (4, 0, 0)
+}
+
+test "a second finger neither adds a pick nor ends the first one's drag" {
+  var sitting = at_the_start(:gap)
+  drag(edit sitting, copy sitting.scene.burrs[7].position, vec(30.0, 0.0))
+  sitting.pointer_down(finger + 1, sitting.scene.burrs[8].position, 40.0)
+  sitting.pointer_move(finger + 1, vec(100.0, 100.0))
+  sitting.pointer_up(finger + 1)
+  expect picks(sitting) == 1 and sitting.scene.hand?.burr == 7
+}
+
+// This one is on the top edge.
+const last_burr = 7
+
+// The Gap, nine seconds after its clock started.
+fn with_one_left() -> Play {
+  var sitting = at_the_start(:gap)
+  for id in [5, 8, 10] {
+    tap(edit sitting, copy sitting.scene.burrs[id].position)
+    sitting.perform(:roll)
+    sitting.advance(3.0)
+  }
+
+  expect sitting.scene.stuck_burrs() == [last_burr]
+  sitting
+}
+
+// Stops in the step that frees the burr's last hook, with the burr still in the hand.
+fn lift_last_burr(edit sitting: Play) {
+  drag(edit sitting, copy sitting.scene.burrs[last_burr].position, vec(0.0, -180.0))
+  while sitting.scene.catches.holds(last_burr) { sitting.advance(plane.step_time) }
+}
+
+test "a burr that's dropped back on the sleeve has to come off again" {
+  var sitting = with_one_left()
+  lift_last_burr(edit sitting)
+  sitting.advance(1.0)
+  held = walk_of(sitting).score()
+  expect held.burrs_left == 0 and walk_of(sitting).phase == :walking
+
+  sitting.pointer_up(finger)
+  sitting.advance(1.5)
+  dropped = walk_of(sitting).score()
+  expect dropped.burrs_left == 1 and walk_of(sitting).phase == :walking
+  expect dropped.spent.wool >= held.spent.wool > 0
+
+  sitting.perform(:roll)
+  while sitting.scene.is_picked(last_burr) {
+    expect walk_of(sitting).phase == :walking
+    sitting.advance(plane.step_time)
+  }
+
+  ended = walk_of(sitting)
+  expect ended.phase == :over and ended.score().is_won() and ended.seconds_left() > 0
+}
+
+test "a burr that's held clear until time is up wins, even though it then lands on the sleeve" {
+  var sitting = with_one_left()
+  lift_last_burr(edit sitting)
+  while walk_of(sitting).phase == :walking { sitting.advance(plane.step_time) }
+  ended = walk_of(sitting)
+  expect ended.score().is_won() and ended.seconds_left() == 0 and sitting.scene.hand is none
+  sitting.advance(2.0)
+  expect sitting.tally().stuck == 1 and walk_of(sitting) == ended
+}
+
+test "the last hook has to let go 0.15 seconds before time is up, which is when its card changes" {
+  set_time_limit(120s)
+  (steps_to_spare, is_won) = each((48, false), (71, false), (72, true))
+  var sitting = with_one_left()
+  lift_last_burr(edit sitting)
+
+  // The world goes on as it was, beside a copy of its walk whose clock has been put forward.
+  var late = Walk { ..walk_of(sitting), steps_walked: 20 * 480 - steps_to_spare }
+  for _ in 0..steps_to_spare {
+    sitting.advance(plane.step_time)
+    late.observe(sitting.scene)
+  }
+
+  expect late.phase == :over and late.score().burrs_left == if is_won { 0 } else { 1 }
+  expect late.score().is_won() == is_won and sitting.notes.latest.has(:straight) == is_won
+}
+
+fn act_at_random(edit sitting: Play, edit rng: random.Rng) {
+  place = copy sitting.scene.burrs[rng.below(14)].position
+  match rng.below(7) {
+    0 | 1 => sitting.perform(Move.all[rng.below(3)])
+    2 => drag(edit sitting, place, vec(rng.normal(), rng.normal()) * 200.0)
+    3 => tap(edit sitting, place)
+    4 => sitting.throw_next()
+    else => sitting.pointer_up(finger)
+  }
+}
+
+test "through rough play, the figures and the ending agree with a model" {
+  set_time_limit(120s)
+  (hedge, seed) = (each(Hedge.all), each(0..3))
+  var sitting = at_the_start(hedge), rng = random.new(seed), steps = 0
+  first = copy sitting.scene
+  var freed_at = first.ids().map(id => if first.is_picked(id) { 1 } else { -72 })
+  while walk_of(sitting).phase == :walking {
+    (before, stalks_before) = (walk_of(sitting).score().spent, copy sitting.scene.stalks)
+    if rng.chance(0.003) { act_at_random(edit sitting, edit rng) }
+    sitting.advance(plane.step_time)
+    steps += 1
+
+    scene = sitting.scene
+    for id in scene.ids() {
+      if scene.footing(id) is not none { freed_at[id] = steps + 1 }
+      expect stalks_before[id] is :bare or not scene.is_picked(id)
+    }
+
+    now = walk_of(sitting).score()
+    is_over = steps == hedge.seconds * 480 or not scene.stalks.has(:bare)
+    expect (walk_of(sitting).phase == :over) == is_over
+    expect now.burrs_left == freed_at.count(step => steps - step < 72)
+    expect now.spent.wool >= before.wool and now.spent.picks >= before.picks
+    if steps % 100 != 0 and not is_over { continue }
+    longer = scene.loops.sum(fiber => fiber.length()) - first.loops.sum(fiber => fiber.length())
+    expect F64(now.spent.wool) == (longer / 3.0).round()
+  }
 }
