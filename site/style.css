@@ -59,13 +59,40 @@ footer { grid-area: controls; display: grid; gap: 0.2rem; padding: 0.4rem 1.5rem
 
 .moves button { border-color: #4b5534; background: #222f1e; color: var(--cream) }
 .moves button:enabled:hover { border-color: var(--gold) }
-.moves kbd { min-width: 0; padding: 0; border: 0; background: none; box-shadow: none; color: var(--gold) }
+.controls kbd { min-width: 0; padding: 0; border: 0; background: none; box-shadow: none; color: var(--gold) }
 .options button { color: #c3c0a4 }
 .options button[aria-pressed="true"] { background: #343a20; color: var(--gold) }
+.options .walk-home { margin-right: 0.4rem; border-color: var(--gold); background: none; color: var(--gold) }
 
 @media (hover: none) {
-  .moves kbd { display: none }
+  .controls kbd { display: none }
 }
+
+/* The walk home */
+
+dialog { border: 1px solid #4b5534; background: #172416; color: var(--cream) }
+dialog h2, .hedges strong, .way strong { font: italic 600 1.3rem / 1.1 var(--font-heading); color: var(--gold) }
+dialog h2 { font-size: 1.7rem }
+
+.hedges { display: grid; gap: 0.5rem }
+.hedges button { display: grid; justify-content: stretch; gap: 0.2rem; height: auto; padding: 0.7rem 0.9rem; border-color: #4b5534; background: #222f1e; color: var(--cream); font-weight: 400; text-align: left; white-space: normal }
+.hedges button:hover { border-color: var(--gold) }
+
+.journey { display: flex; flex-wrap: wrap; align-items: center; gap: 0.2rem 1.5rem; min-height: 3rem }
+.journey dl { display: flex; flex: auto; justify-content: space-between; gap: 1.2rem; margin: 0 }
+.journey dl div { display: flex; flex-direction: column-reverse; gap: 0 }
+.journey dt { font-size: 0.75rem; line-height: 1.2; color: #c3c0a4 }
+.journey dd { margin: 0; font: 600 1.45rem / 1.1 var(--font-heading); font-variant-numeric: lining-nums tabular-nums; white-space: nowrap }
+.journey dl div:last-child { min-width: 3.3rem }
+.journey small { font: 0.8rem / 1 var(--font-sans); color: #c3c0a4 }
+.journey .exceeded dd { color: #ff9078 }
+
+.way { display: flex; flex: 99 1 13rem; flex-wrap: wrap; align-items: baseline; gap: 0 0.5rem }
+.path { display: flex; flex: 1 1 100%; align-items: end; gap: 0.4rem; color: var(--gold) }
+.path svg { width: 1.25rem; height: 1.25rem }
+.ahead { flex: 1; height: 2px; background: repeating-linear-gradient(to right, #77805a 0 4px, transparent 0 9px) }
+.walked { position: relative; height: 100%; background: var(--gold) }
+.walked svg { position: absolute; right: -0.625rem; bottom: 1px; max-width: none; color: var(--cream) }
 
 /* The field notes */
 

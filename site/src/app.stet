@@ -1,6 +1,9 @@
 import widgets/tooltips
+import ./chooser { Chooser }
 import ./controls { Controls }
+import ./game
 import ./hint { Hint }
+import ./journey { Journey }
 import ./panel { Panel }
 import ./sound { Speaker, WebAudio }
 import ./stage { Stage }
@@ -19,8 +22,12 @@ view Page() {
   >
     <h1>"Burrs " <em>"from the hedge"</em></h1>
     <Stage/>
-    <footer><Hint/><Controls/></footer>
+    <footer>
+      if game.sitting.walk is some(trip) { <Journey trip={trip}/> } else { <Hint/> }
+      <Controls/>
+    </footer>
     <Panel/>
+    if game.is_choosing { <Chooser/> }
     <tooltips.Tooltips/>
   </main>
 }

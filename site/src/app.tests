@@ -203,6 +203,7 @@ test "doing what each hint says leads to the next" {
   }
 
   expect tab.texts(css(".hint strong")) == ["That's the knack."]
+  expect tab.has_text(css(".hint"), "Now try Walk home.")
   expect tab.count(css(".pips .done")) == 5
 }
 

@@ -5,14 +5,17 @@ import ./game
 import ./rules/gesture { Move }
 import ./sound
 
-type Command = throw | perform(Move)
+type Command = throw | perform(Move) | walk_home
 
-const commands: List<shortcuts.Command<Command>> = [
+const moves: List<shortcuts.Command<Command>> = [
   shortcuts.Command { id: Command.throw, label: "Throw", keys: "t" },
   shortcuts.Command { id: Command.perform(:press), label: "Press", keys: "p" },
   shortcuts.Command { id: Command.perform(:pull), label: "Pull straight", keys: "s" },
   shortcuts.Command { id: Command.perform(:roll), label: "Roll off", keys: "r" },
 ]
+
+const walk_home = shortcuts.Command { id: Command.walk_home, label: "Walk home", keys: "w" }
+const commands = moves + [walk_home]
 
 var listener = shortcuts.Listener()
 
@@ -24,32 +27,38 @@ fn run(command: Command) {
   match command {
     :throw => game.throw_next()
     :perform(move) => game.perform(move)
+    :walk_home => game.open_chooser()
   }
 }
 
 fn is_possible(command: Command) -> Bool {
   match command {
     :throw => game.sitting.can_throw()
-    :perform(_) => game.tally.stuck > 0
+    :perform(_) => game.sitting.is_open() and game.tally.stuck > 0
+    :walk_home => true
   }
+}
+
+view CommandButton(command: shortcuts.Command<Command>, ...button) {
+  <button
+    ...
+    aria-label={command.label}
+    aria-keyshortcuts={command.keys}
+    disabled={not is_possible(command.id)}
+    on.click={run(command.id)}
+  >
+    {command.label}
+    <shortcuts.KeyCaps keys={command.keys}/>
+  </button>
 }
 
 pub view Controls() {
   <div class="controls">
     <div class="moves" role="group" aria-label="Moves">
-      for command in commands key command.label {
-        <button
-          aria-label={command.label}
-          aria-keyshortcuts={command.keys}
-          disabled={not is_possible(command.id)}
-          on.click={run(command.id)}
-        >
-          {command.label}
-          <shortcuts.KeyCaps keys={command.keys}/>
-        </button>
-      }
+      for command in moves key command.label { <CommandButton command={command}/> }
     </div>
     <div class="options">
+      <CommandButton command={walk_home} class="walk-home"/>
       <button class="ghost" aria-pressed={game.is_slow} on.click={game.toggle_slow_motion()}>
         <Icon name={icons.snail}/>"Slow motion"
       </button>

@@ -2,6 +2,7 @@
 import ./rules/burr
 import ./rules/camera { Camera, framing }
 import ./rules/gesture { Move }
+import ./rules/hedges { Hedge }
 import ./rules/plane { Vec, vec }
 import ./rules/play { Play }
 import ./sound
@@ -14,6 +15,7 @@ const slow_motion_rate = 0.25
 pub var sitting = Play(1)
 pub var is_over_burr = false
 pub var is_slow = false
+pub var is_choosing = false
 
 pub live tally = @sitting.tally()
 
@@ -26,6 +28,15 @@ pub fn advance(seconds: F64) {
 pub fn toggle_slow_motion() { @is_slow = not @is_slow }
 
 pub fn start_over() { @sitting = Play(Random.below(1_000_000)) }
+
+pub fn open_chooser() { @is_choosing = true }
+
+pub fn close_chooser() { @is_choosing = false }
+
+pub fn walk_home(hedge: Hedge) {
+  close_chooser()
+  @sitting = play.walk_home(hedge)
+}
 
 pub fn throw_next() { @sitting.throw_next() }
 

@@ -1,5 +1,6 @@
 import test_tabs { BrowserTab, css, open_blank_tab, wait }
 import ./rules/camera { framing }
+import ./rules/hedges { Hedge }
 import ./rules/plane { Vec, vec }
 
 // The page, once its three opening burrs have landed.
@@ -24,3 +25,13 @@ pub fn point_at(tab: BrowserTab, point: Vec) {
 pub fn figure(tab: BrowserTab, id: Str) -> Int {
   tab.texts(css("#{id}"))[0].to_int() else panic("a figure is a whole number")
 }
+
+// Returns within a frame of the clock's start.
+pub fn begin_walk(tab: BrowserTab, hedge: Hedge) {
+  tab.click("Walk home")
+  tab.click(css("#hedge-{hedge.name}"))
+  while tab.is_disabled("Roll off") { wait(100ms) }
+}
+
+// The seconds, the burrs, the wool and the picks.
+pub fn walk_figures(tab: BrowserTab) -> List<Text> { tab.texts(css(".journey dd")) }

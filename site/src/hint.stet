@@ -12,7 +12,7 @@ pub view Hint() {
         " {lesson.hint}"
       } else {
         <strong>"That's the knack."</strong>
-        " A walk like this one gave George de Mestral the idea for Velcro."
+        " A walk like this one gave George de Mestral the idea for Velcro. Now try Walk home."
       }
     </p>
     <div class="pips" role="img" aria-label="{@learned.size} of {Lesson.all.size} things tried">

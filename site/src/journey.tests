@@ -1,0 +1,78 @@
+import test_tabs { css, wait }
+import ./helpers { begin_walk, figure, on_stage, open_page, walk_figures }
+import ./rules/plane { vec }
+import ./rules/play
+import ./rules/stalks
+
+with test_tabs
+
+test "W offers the hedges, and the keyboard starts one, whose figures replace the hint" {
+  set_time_limit(120s)
+  tab = open_page()
+  tab.press("w")
+  expect tab.texts(css(".hedges strong")) == ["The Gap", "The Stile", "The Thicket"]
+  expect tab.texts(css(".hedges button > span")) == [
+    "4 burrs in 20 seconds", "Allows 30 mm of wool and 5 picks",
+    "8 burrs in 40 seconds", "Allows 55 mm of wool and 6 picks",
+    "12 burrs in 60 seconds", "Allows 80 mm of wool and 7 picks",
+  ]
+
+  for key in ["escape", "w", "tab", "enter"] { tab.press(key) }
+  wait(2s)
+  expect figure(tab, "stuck") > 0 and tab.count(css(".hint")) == 0
+  expect ["Throw", "Press", "Pull straight", "Roll off"].all(label => tab.is_disabled(label))
+  wait(1s)
+  expect walk_figures(tab) == ["40", "8", "0 of 55 mm", "0 of 6"]
+  expect tab.is_disabled("Throw") and tab.is_enabled("Roll off")
+
+  tab.click("Start over")
+  wait(1s)
+  expect tab.count(css(".journey")) == 0 and tab.count(css(".hint")) == 1
+  expect figure(tab, "stuck") == 3 and tab.is_enabled("Throw")
+}
+
+test "the page counts a held key and a drag as one pick each, and taps as none" {
+  set_time_limit(120s)
+  tab = open_page()
+  tab.resize(390, 800)
+  begin_walk(tab, :gap)
+  var twin = play.walk_home(:gap)
+  twin.advance(2.0)
+  stuck = twin.scene.burrs[5].position
+  tab.press("t")
+  for (from, slide) in [(stuck, 10.0), (stalks.places[0], 0.0), (stalks.places[0], 100.0)] {
+    (start, end) = (on_stage(tab, from), on_stage(tab, from + vec(slide, 0.0)))
+    tab.finger_down(css("#stage"), start.x, start.y)
+    tab.finger_move(css("#stage"), end.x, end.y)
+    tab.finger_move(css("#stage"), start.x, start.y)
+    tab.finger_up()
+  }
+
+  tab.press_in(css(".magnifier"), "enter")
+  wait(1s)
+  expect walk_figures(tab) == ["19", "4", "0 of 30 mm", "0 of 5"]
+
+  tab.key_down("p")
+  for _ in 0..8 {
+    wait(100ms)
+    tab.key_repeat("p")
+  }
+
+  tab.key_up("p")
+  expect walk_figures(tab)[3] == "1 of 5"
+  (start, end) = (on_stage(tab, stuck), on_stage(tab, stuck + vec(100.0, 0.0)))
+  tab.finger_down(css("#stage"), start.x, start.y)
+  for pixel in [end, start] { tab.finger_move(css("#stage"), pixel.x, pixel.y) }
+  expect walk_figures(tab)[3] == "2 of 5"
+}
+
+test "Slow motion slows the clock to a quarter, and the walker with it" {
+  set_time_limit(120s)
+  tab = open_page()
+  begin_walk(tab, :gap)
+  tab.click("Slow motion")
+  wait(8s)
+  expect figure(tab, "seconds") == 18
+  share = tab.bounding_box(css(".walked")).width / tab.bounding_box(css(".ahead")).width
+  expect share.is_near(0.1, 0.01)
+}
