@@ -57,7 +57,7 @@ footer { grid-area: controls; display: grid; gap: 0.2rem; padding: 0.4rem 1.5rem
 .controls { justify-content: space-between }
 .options { gap: 0 }
 
-.moves button { border-color: #4b5534; background: #222f1e; color: var(--cream) }
+.moves button, .onward button:not(.primary) { border-color: #4b5534; background: #222f1e; color: var(--cream) }
 .moves button:enabled:hover { border-color: var(--gold) }
 .controls kbd { min-width: 0; padding: 0; border: 0; background: none; box-shadow: none; color: var(--gold) }
 .options button { color: #c3c0a4 }
@@ -71,7 +71,7 @@ footer { grid-area: controls; display: grid; gap: 0.2rem; padding: 0.4rem 1.5rem
 /* The walk home */
 
 dialog { border: 1px solid #4b5534; background: #172416; color: var(--cream) }
-dialog h2, .hedges strong, .way strong { font: italic 600 1.3rem / 1.1 var(--font-heading); color: var(--gold) }
+dialog h2, .outcome h2, .hedges strong, .way strong { font: italic 600 1.3rem / 1.1 var(--font-heading); color: var(--gold) }
 dialog h2 { font-size: 1.7rem }
 
 .hedges { display: grid; gap: 0.5rem }
@@ -93,6 +93,32 @@ dialog h2 { font-size: 1.7rem }
 .ahead { flex: 1; height: 2px; background: repeating-linear-gradient(to right, #77805a 0 4px, transparent 0 9px) }
 .walked { position: relative; height: 100%; background: var(--gold) }
 .walked svg { position: absolute; right: -0.625rem; bottom: 1px; max-width: none; color: var(--cream) }
+
+.outcome {
+  grid-area: stage;
+  z-index: 1;
+  place-self: end center;
+  display: grid;
+  gap: 0.5rem;
+  margin: 0.8rem;
+  padding: 0.8rem 1.2rem;
+  border: 1px solid var(--gold);
+  border-radius: 0.6rem;
+  outline: 0;
+  background: rgb(15 26 18 / 0.94);
+}
+
+.outcome header { display: flex; align-items: center; gap: 0.5rem }
+.outcome h2 { margin: 0 }
+.outcome ul { margin: 0; padding: 0; list-style: none; font-size: 0.9rem; line-height: 1.45; color: #d8d2b8 }
+.outcome li { margin: 0 }
+.outcome li svg { width: 0.9em; height: 0.9em; margin-right: 0.5em; vertical-align: -0.1em; color: var(--gold) }
+.onward { display: flex; gap: 0.4rem }
+.onward button { flex: auto }
+
+.stars, .stars span { display: inline-flex; color: var(--gold) }
+.stars svg { width: 1.2em; height: 1.2em }
+.earned svg { fill: currentColor }
 
 /* The field notes */
 

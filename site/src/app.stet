@@ -4,6 +4,7 @@ import ./controls { Controls }
 import ./game
 import ./hint { Hint }
 import ./journey { Journey }
+import ./outcome { Outcome }
 import ./panel { Panel }
 import ./sound { Speaker, WebAudio }
 import ./stage { Stage }
@@ -22,6 +23,7 @@ view Page() {
   >
     <h1>"Burrs " <em>"from the hedge"</em></h1>
     <Stage/>
+    if game.sitting.walk is some(trip) and trip.phase == :over { <Outcome trip={trip}/> }
     <footer>
       if game.sitting.walk is some(trip) { <Journey trip={trip}/> } else { <Hint/> }
       <Controls/>

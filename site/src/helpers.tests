@@ -35,3 +35,13 @@ pub fn begin_walk(tab: BrowserTab, hedge: Hedge) {
 
 // The seconds, the burrs, the wool and the picks.
 pub fn walk_figures(tab: BrowserTab) -> List<Text> { tab.texts(css(".journey dd")) }
+
+// Presses the key a second after the clock starts, and again a second after each move ends.
+pub fn play_alone(tab: BrowserTab, hedge: Hedge, key: Str) {
+  begin_walk(tab, hedge)
+  while tab.count(css(".outcome")) == 0 {
+    wait(1s)
+    tab.press(key)
+    while tab.count(css("#stage.holding")) == 1 { wait(100ms) }
+  }
+}

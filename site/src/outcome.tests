@@ -1,0 +1,55 @@
+import test_tabs { BrowserTab, css, wait }
+import ./helpers { begin_walk, figure, open_page, play_alone, walk_figures }
+
+with test_tabs
+
+fn result_on(tab: BrowserTab) -> List<Text> {
+  [tab.name_of(css(".outcome .stars"))] + tab.texts(css(".outcome :is(h2, li)"))
+}
+
+test "a walk that's left alone is lost, its result stays fixed, and Again starts it afresh" {
+  set_time_limit(240s)
+  tab = open_page()
+  tab.resize(390, 800)
+  begin_walk(tab, :gap)
+  wait(19800ms)
+  expect tab.count(css(".outcome")) == 0 and figure(tab, "seconds") == 1
+  wait(300ms)
+  expect tab.is_focused(css(".outcome"))
+  for key in ["enter", "r"] { tab.press(key) }
+  wait(2s)
+  expect walk_figures(tab) == ["0", "4", "0 of 30 mm", "0 of 5"]
+  expect result_on(tab) == [
+    "0 of 3 stars",
+    "Out of time",
+    "4 burrs left: needed a clean sleeve",
+    "0 mm of wool: needed a win with 30 mm or less",
+    "0 picks: needed a win with 5 or fewer",
+  ]
+
+  for key in ["tab", "enter"] { tab.press(key) }
+  wait(2100ms)
+  expect tab.count(css(".outcome")) == 0
+  expect walk_figures(tab) == ["20", "4", "0 of 30 mm", "0 of 5"]
+  tab.press("r")
+  expect walk_figures(tab)[3] == "1 of 5"
+}
+
+test "Roll off alone earns two stars on the Stile, and the result says what the third needed" {
+  set_time_limit(240s)
+  tab = open_page()
+  tab.resize(390, 800)
+  play_alone(tab, :stile, "r")
+  expect result_on(tab) == [
+    "2 of 3 stars",
+    "A clean sleeve!",
+    "0 burrs left",
+    "32 mm of wool",
+    "8 picks: needed 6 or fewer",
+  ]
+  expect walk_figures(tab)[1..] == ["0", "32 of 55 mm", "8 of 6"]
+
+  for label in ["Another hedge", "Not now", "Free play"] { tab.tap(label) }
+  wait(1s)
+  expect tab.count(css(".outcome, .journey")) == 0 and figure(tab, "stuck") == 3
+}
