@@ -77,6 +77,7 @@ dialog h2 { font-size: 1.7rem }
 .hedges { display: grid; gap: 0.5rem }
 .hedges button { display: grid; justify-content: stretch; gap: 0.2rem; height: auto; padding: 0.7rem 0.9rem; border-color: #4b5534; background: #222f1e; color: var(--cream); font-weight: 400; text-align: left; white-space: normal }
 .hedges button:hover { border-color: var(--gold) }
+.best { display: flex; align-items: center; gap: 0.4rem; font-size: 0.85rem; color: #c3c0a4 }
 
 .journey { display: flex; flex-wrap: wrap; align-items: center; gap: 0.2rem 1.5rem; min-height: 3rem }
 .journey dl { display: flex; flex: auto; justify-content: space-between; gap: 1.2rem; margin: 0 }
@@ -113,6 +114,7 @@ dialog h2 { font-size: 1.7rem }
 .outcome ul { margin: 0; padding: 0; list-style: none; font-size: 0.9rem; line-height: 1.45; color: #d8d2b8 }
 .outcome li { margin: 0 }
 .outcome li svg { width: 0.9em; height: 0.9em; margin-right: 0.5em; vertical-align: -0.1em; color: var(--gold) }
+.new-best { padding: 0.1rem 0.5rem; border-radius: 1rem; background: var(--gold); color: var(--hedge); font-size: 0.8rem; white-space: nowrap }
 .onward { display: flex; gap: 0.4rem }
 .onward button { flex: auto }
 

@@ -1,6 +1,7 @@
 // The dialog that offers the three hedges.
 import widgets/dialog
 import ./game
+import ./outcome { Stars }
 import ./rules/hedges { Hedge }
 
 pub view Chooser() {
@@ -16,6 +17,14 @@ pub view Chooser() {
           <strong>{hedge.title}</strong>
           <span>"{hedge.throws().size} burrs in {hedge.seconds} seconds"</span>
           <span>"Allows {hedge.allowed.wool} mm of wool and {hedge.allowed.picks} picks"</span>
+          <small class="best">
+            if game.best_wins.on(hedge) is some(best) {
+              <Stars count={best.stars()}/>
+              "Best: {best.spent.wool} mm, {best.spent.picks.with_noun("pick", "picks")}"
+            } else {
+              "No win yet"
+            }
+          </small>
         </button>
       }
     </div>

@@ -1,10 +1,13 @@
 // The page's state, and all the ways to change it.
+import storage
+import ./rules/bests { Bests }
 import ./rules/burr
 import ./rules/camera { Camera, framing }
 import ./rules/gesture { Move }
 import ./rules/hedges { Hedge }
 import ./rules/plane { Vec, vec }
 import ./rules/play { Play }
+import ./rules/walk { Walk }
 import ./sound
 
 // However small the stage is, a burr can be taken from this many pixels away.
@@ -17,12 +20,25 @@ pub var is_over_burr = false
 pub var is_slow = false
 pub var is_choosing = false
 
+// Whether the walk that ended last set a new best.
+pub var is_new_best = false
+
 pub live tally = @sitting.tally()
+
+live saved = storage.slot("bests", Bests(), shows_notice: false)
+pub live best_wins = @saved.value
+pub live is_unsaved = @saved.has_failed
 
 pub fn advance(seconds: F64) {
   rate = if @is_slow { slow_motion_rate } else { 1.0 }
+  was_over = @sitting.walk?.phase == :over
   @sitting.advance(seconds * rate)
   sound.crackle(@sitting.snaps, rate)
+  if not was_over and @sitting.walk is some(trip) and trip.phase == :over { record(trip) }
+}
+
+fn record(trip: Walk) {
+  @is_new_best = @saved.change(it => it.record(trip.hedge, trip.score()))
 }
 
 pub fn toggle_slow_motion() { @is_slow = not @is_slow }

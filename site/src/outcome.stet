@@ -41,6 +41,7 @@ pub view Outcome(trip: Walk) {
       <h2>
         if result.is_won() { "A clean sleeve!" } else { "Out of time" }
       </h2>
+      if game.is_new_best { <strong class="new-best">"New best!"</strong> }
     </header>
     <ul>
       for star in Star.all {
@@ -51,6 +52,9 @@ pub view Outcome(trip: Walk) {
         </li>
       }
     </ul>
+    if game.is_new_best and game.is_unsaved {
+      <small>"This best couldn’t be saved for next time."</small>
+    }
     <div class="onward">
       <button class="primary" on.click={game.walk_home(trip.hedge)}>"Again"</button>
       <button on.click={game.open_chooser()}>"Another hedge"</button>

@@ -2,6 +2,7 @@
 //
 // Where a burr ends up is left to the simulation, so each seed and its throws were found by trying
 // many. After any change to the simulation, the tests say whether the hedges still do their job.
+import json { Json }
 import ./score { Cost }
 
 pub table Hedge | title: Str    | seconds: Int | allowed: Cost               | seed: Int {
@@ -9,6 +10,8 @@ pub table Hedge | title: Str    | seconds: Int | allowed: Cost               | s
   stile         | "The Stile"   | 40           | Cost { wool: 55, picks: 6 } | 1727
   thicket       | "The Thicket" | 60           | Cost { wool: 80, picks: 7 } | 266
 }
+
+Hedge is Json
 
 // The burrs that leave the hedge, in order, and how far along the arm each is aimed.
 pub fn Hedge.throws(self) -> List<(Int, F64)> {

@@ -5,6 +5,7 @@ import ./catches { Catch }
 import ./cloth { Cloth }
 import ./grip
 import ./plane { Vec, degrees_between, distance }
+import ./score { Score }
 import ./stalks { Stalk }
 import ./wool { Loop }
 
@@ -93,6 +94,11 @@ pub spec fn only_speed_changed(before: [Burr], after: [Burr], flung: Int?) -> Bo
     identical(after[id].position, before[id].position)
       and (flung == id or identical(after[id], before[id]))
   }
+}
+
+// Wins go in this order, best first: most stars, then least wool, then fewest picks.
+pub spec fn rank_of(win: Score) -> (Int, Int, Int) {
+  (-win.stars(), win.spent.wool, win.spent.picks)
 }
 
 // Unlike `==`, this is also true of two NaNs.

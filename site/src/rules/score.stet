@@ -1,9 +1,11 @@
 // What a walk home earns. It's judged on whole numbers, which are the ones that the page shows.
+import json { Json }
 
 pub type Count = Int where it >= 0
 
 // What a walk has cost, or is allowed to. The wool is in millimeters.
 pub data Cost { wool: Count, picks: Count }
+Cost is Json
 
 pub data Score { burrs_left: Int, spent: Cost, allowed: Cost }
 
