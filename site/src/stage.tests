@@ -209,6 +209,26 @@ test "a burr's hooks are drawn where the simulation has them" {
   }
 }
 
+// Whether the stage has gold just beyond the burr's hooks, in each of eight directions.
+fn Pair.is_ringed(self, id: Int) -> Bool {
+  every eighth in 0..8 {
+    any radius in 43..=48 {
+      way = heading(F64(eighth) * pi / 4.0)
+      color = @on_stage(@twin.scene.burrs[id].position + way * F64(radius))
+      color.r > 240 and color.g > 195 and color.b < 90
+    }
+  }
+}
+
+test "the chosen burr has a gold ring, and no other does" {
+  set_time_limit(120s)
+  var pair = Pair()
+  expect [3, 6, 12].filter(id => pair.is_ringed(id)) == [3]
+  pair.touch(pair.twin.scene.burrs[6].position)
+  pair.touch(vec(300.0, 400.0))
+  expect [3, 6, 12].filter(id => pair.is_ringed(id)) == [6]
+}
+
 // Standing fuzz is a cold white, which no yarn or burr is.
 fn is_fuzz(color: TestColor) -> Bool { color.r > 175 and color.b > color.g > color.r }
 

@@ -60,6 +60,7 @@ pub fn Easel.paint_stage(self, sitting: Play) {
   @clear(camera)
   @paint_scene(camera, sitting)
   marks.paint_lens_ring(@pen, sitting.lens)
+  marks.paint_chosen_ring(@pen, camera, sitting.scene, sitting.chosen)
   marks.paint_fingers(@pen, sitting.scene)
 }
 
