@@ -43,7 +43,7 @@ h1 em { display: block; font-size: 0.45em; font-weight: 400; letter-spacing: 0; 
 
 /* The controls */
 
-footer { grid-area: controls; display: grid; gap: 0.2rem; padding: 0.4rem 1.5rem 1rem; border-top: 1px solid #2b3a26 }
+footer { grid-area: controls; display: grid; gap: 0.6rem; padding: 0.5rem 1.5rem 0.9rem; border-top: 1px solid #2b3a26 }
 
 .hint { display: flex; justify-content: space-between; align-items: center; gap: 1rem; min-height: 3rem }
 .hint p { margin: 0; font-size: 0.95rem; line-height: 1.3; color: #d8d2b8 }
@@ -62,7 +62,7 @@ footer { grid-area: controls; display: grid; gap: 0.2rem; padding: 0.4rem 1.5rem
 .controls kbd { min-width: 0; padding: 0; border: 0; background: none; box-shadow: none; color: var(--gold) }
 .options button { color: #c3c0a4 }
 .options button[aria-pressed="true"] { background: #343a20; color: var(--gold) }
-.options .walk-home { margin-right: 0.4rem; border-color: var(--gold); background: none; color: var(--gold) }
+.options .walk-home { margin-right: 0.4rem; border: 1px solid var(--gold); background: none; color: var(--gold) }
 
 @media (hover: none) {
   .controls kbd { display: none }
@@ -79,7 +79,7 @@ dialog h2 { font-size: 1.7rem }
 .hedges button:hover { border-color: var(--gold) }
 .best { display: flex; align-items: center; gap: 0.4rem; font-size: 0.85rem; color: #c3c0a4 }
 
-.journey { display: flex; flex-wrap: wrap; align-items: center; gap: 0.2rem 1.5rem; min-height: 3rem }
+.journey { display: flex; flex-wrap: wrap; align-items: center; gap: 0.5rem 1.5rem; min-height: 3rem }
 .journey dl { display: flex; flex: auto; justify-content: space-between; gap: 1.2rem; margin: 0 }
 .journey dl div { display: flex; flex-direction: column-reverse; gap: 0 }
 .journey dt { font-size: 0.75rem; line-height: 1.2; color: #c3c0a4 }
@@ -184,10 +184,12 @@ aside {
 
 /* In a very tall window, a stage beside the notes would show more than there is of the hedge. */
 @media (max-width: 860px) and (orientation: portrait), (max-aspect-ratio: 5 / 7) {
-  main { grid-template: "stage" min(112vw, 56dvh) "controls" auto "panel" 1fr / minmax(0, 1fr); height: auto; min-height: 100dvh }
+  main { grid-template: "stage" min(112vw, 50dvh) "controls" auto "panel" 1fr / minmax(0, 1fr); height: auto; min-height: 100dvh }
   h1 { margin: 0.6rem 0.8rem }
-  footer { padding: 0.2rem 0.8rem }
-  .hint { min-height: 4.2rem }
+  footer { padding: 0.5rem 0.8rem 0.8rem }
+  .hint, .journey { min-height: 3.6rem }
+  .outcome { gap: 0.25rem; margin: 0.3rem; padding: 0.45rem 0.8rem }
+  .outcome ul { font-size: 0.85rem; line-height: 1.3 }
   .pips { flex-direction: column; gap: 0.15rem }
   .pips span { width: 0.5rem; height: 0.5rem }
   .moves, .options, .controls button { flex: auto }
@@ -200,12 +202,29 @@ aside {
   .strain, .removals { grid-column: 1 / -1 }
 }
 
+/* On a phone, the options have to share one row, or they would push the lens out of sight. */
+@media (max-width: 480px) {
+  .options svg, .options kbd { display: none }
+  .journey dl { gap: 0.4rem }
+}
+
 @media (max-height: 480px) and (orientation: landscape) {
   main { grid-template-columns: minmax(0, 1fr) 14rem }
   h1 { margin: 0.6rem 0.8rem }
-  footer { padding: 0 0.6rem 0.4rem }
-  .hint { min-height: 2.6rem }
-  .controls button { padding-inline: 0.4rem; font-size: 0.8rem }
+  footer { gap: 0.5rem; padding: 0.35rem 0.6rem 0.5rem }
+  .hint, .journey { min-height: 2.6rem }
+  .hint p { font-size: 0.85rem }
+  .hint strong, .way strong, .outcome h2 { font-size: 1.1rem }
+  .journey, .journey dl { column-gap: 0.8rem }
+  .way { flex-basis: 12rem }
+  .controls button, .onward button { padding-inline: 0.4rem; font-size: 0.8rem }
+  .controls kbd, .options svg { display: none }
+  .outcome { grid-template-columns: auto auto; align-items: center; gap: 0.15rem 0.8rem; margin: 0.3rem; padding: 0.4rem 0.6rem }
+  .outcome header, .outcome small { grid-column: 1 / -1 }
+  .outcome ul { font-size: 0.8rem; line-height: 1.3 }
+  dialog { width: 49rem; max-width: 98vw }
+  .hedges { grid-template-columns: repeat(3, 1fr) }
+  .hedges button { font-size: 0.8rem }
   aside { padding: 0.7rem }
   .strain figcaption { flex-wrap: wrap }
   .removals { grid-template-columns: 1fr }

@@ -12,7 +12,7 @@ pub view Journey(trip: Walk) {
         match trip.phase {
           :arriving(_) => "Here they come…"
           :walking => "Pick them off!"
-          :over => "Walk over."
+          :over => "The walk is over."
         }
       </small>
       <div class="path" aria-hidden="true">

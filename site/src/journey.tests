@@ -1,5 +1,5 @@
-import test_tabs { css, wait }
-import ./helpers { begin_walk, figure, on_stage, open_page, walk_figures }
+import test_tabs { BoundingBox, BrowserTab, css, wait }
+import ./helpers { begin_walk, figure, on_stage, open_page, play_alone, walk_figures }
 import ./rules/plane { vec }
 import ./rules/play
 import ./rules/stalks
@@ -75,4 +75,34 @@ test "Slow motion slows the clock to a quarter, and the walker with it" {
   expect figure(tab, "seconds") == 18
   share = tab.bounding_box(css(".walked")).width / tab.bounding_box(css(".ahead")).width
   expect share.is_near(0.1, 0.01)
+}
+
+fn foot_of(box: BoundingBox) -> F64 { box.y + box.height }
+
+// At each size these parts show whole, without scrolling or overlapping, and the buttons have room.
+fn expect_room(tab: BrowserTab, parts: Str) {
+  for (width, height) in [(1366, 768), (768, 1024), (800, 390), (390, 800)] {
+    tab.resize(width, height)
+    expect not tab.overflows_horizontally(css("html"))
+    boxes = tab.bounding_boxes(css("{parts}, .controls button, #lens"))
+    for index, box in boxes {
+      expect box.x >= 0.0 and box.x + box.width <= F64(width)
+      expect box.y >= 0.0 and foot_of(box) <= F64(height)
+      expect boxes[..index].all(other => not other.overlaps(box))
+    }
+
+    [above, buttons] = tab.bounding_boxes(css("footer > *")) else panic("the footer has two rows")
+    expect buttons.y - foot_of(above) >= 8.0
+    expect foot_of(tab.bounding_box(css("footer"))) - foot_of(buttons) >= 8.0
+  }
+}
+
+test "free play, a walk and its result each fit a laptop, a tablet and a phone either way up" {
+  set_time_limit(240s)
+  tab = open_page()
+  expect_room(tab, "#stage, .hint")
+  begin_walk(tab, :thicket)
+  expect_room(tab, "#stage, .way, .journey dl div")
+  play_alone(tab, :gap, "s")
+  expect_room(tab, ".outcome, .way, .journey dl div")
 }
