@@ -7,7 +7,6 @@ import ./rules/gesture { Move }
 import ./rules/hedges { Hedge }
 import ./rules/plane { Vec, vec }
 import ./rules/play { Play }
-import ./rules/walk { Walk }
 import ./sound
 
 // However small the stage is, a burr can be taken from this many pixels away.
@@ -20,7 +19,7 @@ pub var is_over_burr = false
 pub var is_slow = false
 pub var is_choosing = false
 
-// Whether the walk that ended last set a new best.
+// Whether the latest walk set a new best.
 pub var is_new_best = false
 
 pub live tally = @sitting.tally()
@@ -31,13 +30,14 @@ pub live is_unsaved = @saved.has_failed
 
 pub fn advance(seconds: F64) {
   rate = if @is_slow { slow_motion_rate } else { 1.0 }
-  was_over = @sitting.walk?.phase == :over
   @sitting.advance(seconds * rate)
   sound.crackle(@sitting.snaps, rate)
-  if not was_over and @sitting.walk is some(trip) and trip.phase == :over { record(trip) }
 }
 
-fn record(trip: Walk) {
+task record_result {
+  run while @sitting.walk?.phase == :over
+
+  trip = @sitting.walk else panic("only a walk can be over")
   @is_new_best = @saved.change(it => it.record(trip.hedge, trip.score()))
 }
 
@@ -51,6 +51,7 @@ pub fn close_chooser() { @is_choosing = false }
 
 pub fn walk_home(hedge: Hedge) {
   close_chooser()
+  @is_new_best = false
   @sitting = play.walk_home(hedge)
 }
 

@@ -1,7 +1,7 @@
 import test_tabs { BoundingBox, BrowserTab, css, wait }
-import ./helpers { begin_walk, figure, on_stage, open_page, play_alone, walk_figures }
+import ./helpers { begin_walk, figure, on_stage, open_page, play_alone, point_at, walk_figures }
 import ./rules/plane { vec }
-import ./rules/play
+import ./rules/play { Play }
 import ./rules/stalks
 
 with test_tabs
@@ -105,4 +105,53 @@ test "free play, a walk and its result each fit a laptop, a tablet and a phone e
   expect_room(tab, "#stage, .way, .journey dl div")
   play_alone(tab, :gap, "s")
   expect_room(tab, ".outcome, .way, .journey dl div")
+}
+
+// The catches of each of the Thicket's burrs, found by tapping where a twin has it.
+fn thicket_catches(tab: BrowserTab, twin: Play) -> List<Int> {
+  tab.press("w")
+  tab.click(css("#hedge-thicket"))
+  wait(2s)
+  tab.press("s")
+  wait(1700ms)
+  expect walk_figures(tab) == ["60", "12", "0 of 80 mm", "0 of 7"]
+  List.filled_by(12, id => {
+    point_at(tab, twin.scene.burrs[id].position)
+    tab.pointer_down()
+    tab.pointer_up()
+    figure(tab, "catches")
+  })
+}
+
+test "the Thicket is the same on a fresh page, and after free play at another frame rate" {
+  set_time_limit(240s)
+  var twin = play.walk_home(:thicket)
+  twin.advance(3.7)
+  catches = List.filled_by(12, id => twin.scene.catches.all.count(caught => caught.involves(id)))
+  tab = open_page()
+  tab.resize(390, 800)
+  expect thicket_catches(tab, twin) == catches
+
+  tab.click("Start over")
+  for key in ["t", "t", "p", "s"] {
+    tab.press(key)
+    wait(600ms)
+  }
+
+  tab.set_frame_rate(60)
+  expect thicket_catches(tab, twin) == catches
+}
+
+test "a drag that ends while the hedges are on offer leaves no burr in the hand" {
+  set_time_limit(120s)
+  tab = open_page()
+  is_touch = each(false, true)
+  pixel = on_stage(tab, stalks.places[0])
+  point_at(tab, stalks.places[0])
+  if is_touch { tab.finger_down(css("#stage"), pixel.x, pixel.y) } else { tab.pointer_down() }
+  expect tab.count(css("#stage.holding")) == 1
+  tab.press("w")
+  if is_touch { tab.finger_up() } else { tab.pointer_up() }
+  tab.press("escape")
+  expect tab.count(css("#stage:not(.holding)")) == 1
 }

@@ -60,6 +60,8 @@ pub fn Catches.clump_of(self, burr: Int) -> List<Int> { @joined_to([burr]) }
 
 // These burrs, and all those that are joined to them, directly or through others.
 pub fn Catches.joined_to(self, take burrs: List<Int>) -> List<Int> {
+  claim result.size >= burrs.size
+
   var clump = burrs, visited = 0
   while visited < clump.size {
     member = clump[visited]

@@ -7,6 +7,7 @@ import ./grip
 import ./plane { Vec, degrees_between, distance }
 import ./score { Score }
 import ./stalks { Stalk }
+import ./walk { Walk }
 import ./wool { Loop }
 
 // A catch belongs to the burr whose hook it is, and to the burr whose spine is hooked.
@@ -94,6 +95,26 @@ pub spec fn only_speed_changed(before: [Burr], after: [Burr], flung: Int?) -> Bo
     identical(after[id].position, before[id].position)
       and (flung == id or identical(after[id], before[id]))
   }
+}
+
+// No hook is in the wool, so no burr is on the sleeve, by itself or through a clump.
+pub spec fn is_clean(all: [Catch]) -> Bool {
+  every caught in all { caught.anchor is not :wool(_) }
+}
+
+// It's the same walk, whose wool and picks haven't fallen, and which hasn't changed if it was over.
+pub spec fn goes_on(before: Walk?, after: Walk?) -> Bool {
+  earlier = before else return after is none
+  later = after else return false
+  later.hedge == earlier.hedge
+    and not (later.drawn < earlier.drawn)
+    and (later.drawn.is_nan() or not earlier.drawn.is_nan())
+    and later.picks >= earlier.picks
+    and (earlier.phase != :over or identical(later, earlier))
+}
+
+pub spec fn none_picked(before: [Stalk], after: [Stalk]) -> Bool {
+  every id in 0..after.size { is_bare(before, id) or not is_bare(after, id) }
 }
 
 // Wins go in this order, best first: most stars, then least wool, then fewest picks.

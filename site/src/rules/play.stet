@@ -7,7 +7,7 @@ import ./grip
 import ./hedges { Hedge }
 import ./lens { Lens }
 import ./lessons { Lesson }
-import ./meaning { catches_of, holds_wool }
+import ./meaning { catches_of, goes_on, holds_wool, is_clean, none_picked }
 import ./notebook { Notebook }
 import ./plane { Vec, distance, step_time, vec }
 import ./strands { Strand }
@@ -50,6 +50,8 @@ pub type Play {
     :dragging(_) | :performing(_) => @scene.hand?.burr == @chosen
     :idle | :looking(_) => @scene.hand is none
   }
+  // No burr is held while a walk's burrs arrive, or once it's over.
+  claim if @walk is some(trip) and trip.phase != :walking { @scene.hand is none }
 
 // Three burrs are already in the air, so that there's something to pull from the start.
 pub fn Play.new(seed: Int) -> Play {
@@ -75,6 +77,8 @@ pub fn Play.is_open(self) -> Bool { @walk is none or @walk?.phase == :walking }
 fn on_the_arm(x: F64) -> Vec { vec(min(x, wrist_x - 110.0), 405.0) }
 
 pub fn Play.advance(edit self, seconds: F64) {
+  claim goes_on(old @walk, @walk)
+
   @snaps.clear()
   start = @scene.time
   @unspent_time += seconds
@@ -107,15 +111,30 @@ fn Play.step(edit self) -> List<Strand> {
     if old @control is :performing(begun) and scene.hand is not none { told == begun.move }
   }
 
+  claim goes_on(old @walk, @walk)
+
   if @walk?.due_throw() is some((id, x)) { @scene.throw(id, on_the_arm(x)) }
   @steer_gesture()
   slipped = @scene.step()
   move: Move? = if @control is :performing(motion) { motion.move } else { none }
   @notes.observe(@scene, slipped, move)
   for strand in slipped { @lead_lens_to_fuzz(strand) }
-  if edit @walk is some(trip) { trip.observe(@scene) }
-  if not @is_open() and @scene.hand is not none { @interrupt() }
+  @follow_walk()
   slipped
+}
+
+// The hand lets go as the walk ends.
+fn Play.follow_walk(edit self) {
+  claim goes_on(old @walk, @walk)
+  claim if old @walk?.phase != :over and @walk is some(trip) and trip.phase == :over {
+    if trip.burrs_left() == 0 { is_clean(@scene.catches.all) }
+  }
+
+  if edit @walk is some(trip) { trip.observe(@scene) }
+  if @walk?.phase == :over and @scene.hand is not none {
+    @control = :idle
+    @scene.let_go()
+  }
 }
 
 // A burr may hold the wool only through its clump, so the whole clump's fuzz counts as its own.
@@ -157,6 +176,9 @@ pub fn Play.tally(self) -> Tally {
 
 // `radius` is how far from a burr's center the pointer may be and still take it.
 pub fn Play.pointer_down(edit self, pointer: Int, point: Vec, radius: F64) {
+  claim identical(@walk, old @walk)
+  claim if @walk is not none { none_picked(old @scene.stalks, @scene.stalks) }
+
   if @control is :dragging(drag) and drag.pointer != pointer { return }
   @interrupt()
   id = @burr_to_take(point, radius) else {
@@ -185,6 +207,8 @@ fn Play.choose(edit self, id: Int) {
 }
 
 pub fn Play.pointer_move(edit self, pointer: Int, point: Vec) {
+  claim goes_on(old @walk, @walk)
+
   if @control == :looking(pointer) { @lens.move_to(point) }
   if edit @control is :dragging(drag) and drag.pointer == pointer {
     if drag.is_tap and distance(point, drag.start) > drag.tap_radius {
@@ -201,6 +225,7 @@ pub fn Play.pointer_up(edit self, pointer: Int) {
   // Lifting the pointer that's dragging a burr always lets go of it, and lifting another never
   // does.
   claim if old @control is :dragging(held) { (@scene.hand is none) == (held.pointer == pointer) }
+  claim identical(@walk, old @walk)
 
   if @control is :dragging(drag) and drag.pointer == pointer and drag.is_tap and drag.was_on_stalk {
     target = on_the_arm(drag.start.x)
@@ -234,6 +259,8 @@ pub fn Play.can_throw(self) -> Bool {
 
 // Throws any burr from the hedge at the part of the sleeve that every screen shows.
 pub fn Play.throw_next(edit self) {
+  claim if old @walk is not none { identical(self, old self) }
+
   if @control is :dragging(_) or @walk is not none { return }
   id = @rng.choice(@scene.ids().filter(id => not @scene.is_picked(id))) else return
   @interrupt()
@@ -255,6 +282,7 @@ pub fn Play.perform(edit self, move: Move) {
 
   // Starting a move makes and ends no catch. That's left to the world's steps.
   claim identical(@scene.catches, old @scene.catches)
+  claim goes_on(old @walk, @walk)
 
   if @control is :dragging(_) or not @is_open() { return }
 

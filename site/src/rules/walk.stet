@@ -1,5 +1,6 @@
 // One walk home. It counts the world's steps, so the frame rate makes no difference to it.
 import ./hedges { Hedge }
+import ./meaning { goes_on, is_clean }
 import ./notebook { steps_to_come_off, units_per_millimeter }
 import ./plane { steps_per_second }
 import ./score { Cost, Count, Score }
@@ -21,8 +22,8 @@ pub type Walk {
   steps_walked: Int = 0,
   clingers: List<Clinger> = [],
   // The wool that's been drawn out, in the world's units.
-  drawn: F64 = 0.0,
-  picks: Count = 0,
+  pub readonly drawn: F64 = 0.0,
+  pub readonly picks: Count = 0,
 }
 
 pub fn Walk.new(hedge: Hedge) -> Walk { Walk { hedge } }
@@ -36,6 +37,14 @@ pub fn Walk.due_throw(self) -> (Int, F64)? {
 
 // Call this after each step of the world.
 pub fn Walk.observe(edit self, scene: World) {
+  claim goes_on(old self, self)
+  claim if @phase is :arriving(_) { old @phase is :arriving(_) }
+
+  // A walk can only end in a win if no hook is in the wool.
+  claim if old @phase != :over and @phase == :over and @burrs_left() == 0 {
+    is_clean(scene.catches.all)
+  }
+
   match @phase {
     :arriving(steps) => {
       @watch_burrs(scene)
@@ -56,6 +65,9 @@ pub fn Walk.observe(edit self, scene: World) {
 }
 
 fn Walk.watch_burrs(edit self, scene: World) {
+  claim identical(self, Walk { ..old self, clingers: @clingers })
+  claim if @clingers.is_empty() { is_clean(scene.catches.all) }
+
   stuck = scene.stuck_burrs()
   for earlier in replace(edit @clingers, stuck.map(burr => Clinger { burr })) {
     steps_clear = earlier.steps_clear + 1
@@ -65,6 +77,8 @@ fn Walk.watch_burrs(edit self, scene: World) {
 }
 
 pub fn Walk.count_pick(edit self) {
+  claim goes_on(old self, self) and @phase == old @phase
+
   if @phase == :walking { @picks += 1 }
 }
 
@@ -74,8 +88,29 @@ pub fn Walk.seconds_left(self) -> Int { @hedge.seconds - @steps_walked / steps_p
 // How much of the way to the door has been walked, from 0 to 1.
 pub fn Walk.progress(self) -> F64 { F64(@steps_walked) / F64(@hedge.seconds * steps_per_second) }
 
+pub fn Walk.burrs_left(self) -> Int { @clingers.size }
+
 // The figures so far, which are the result once the walk is over.
 pub fn Walk.score(self) -> Score {
+  claim result.is_won() == (@burrs_left() == 0) and result.allowed == @hedge.allowed
+
   spent = Cost { wool: score.to_nearest(@drawn / units_per_millimeter), picks: @picks }
-  Score { burrs_left: @clingers.size, spent, allowed: @hedge.allowed }
+  Score { burrs_left: @burrs_left(), spent, allowed: @hedge.allowed }
+}
+
+pub proof fn the_figures_never_fall(earlier: Walk, later: Walk) {
+  // The whole sleeve has under 10,000 units to give.
+  require 0.0 <= earlier.drawn <= 1e6, 0.0 <= later.drawn <= 1e6
+
+  claim if earlier.score() returns first {
+    if later.score() returns second {
+      if goes_on(earlier, later) {
+        second.spent.wool >= first.spent.wool and second.spent.picks >= first.spent.picks
+      }
+    }
+  }
+
+  (less, more) = (earlier.drawn / units_per_millimeter, later.drawn / units_per_millimeter)
+  prove if earlier.drawn <= later.drawn { less <= more }
+  prove if less <= more { less.round() <= more.round() }
 }

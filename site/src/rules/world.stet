@@ -7,8 +7,8 @@ import ./forces
 import ./grip
 import ./hand { Hand }
 import ./meaning {
-  can_bear, has_fallen, is_bare, is_below_the_world, is_on_a_lost_burr, is_real, is_uncaught,
-  only_speed_changed,
+  can_bear, has_fallen, is_bare, is_below_the_world, is_clean, is_on_a_lost_burr, is_real,
+  is_uncaught, only_speed_changed,
 }
 import ./plane { Vec, at_most, distance, step_time, vec }
 import ./snagging
@@ -80,7 +80,19 @@ pub fn World.footing(self, id: Int) -> Side? {
 }
 
 pub fn World.stuck_burrs(self) -> List<Int> {
-  @catches.joined_to(@ids().filter(id => @catches.loops_held_by(id) > 0))
+  claim if result.is_empty() { is_clean(@catches.all) }
+
+  holders = @ids().filter(id => @catches.loops_held_by(id) > 0)
+  prove every caught in @catches.all { @ids().get(caught.hook.burr) == caught.hook.burr }
+  prove every caught in @catches.all {
+    if caught.is_in_wool() { @catches.loops_held_by(caught.hook.burr) > 0 }
+  }
+
+  prove every caught in @catches.all {
+    if caught.is_in_wool() { holders.has(caught.hook.burr) }
+  }
+
+  @catches.joined_to(holders)
 }
 
 // For each loop, whether a hook holds it. One that's held is a strand, and is neither nap nor fuzz.
