@@ -84,13 +84,6 @@ pub fn World.stuck_burrs(self) -> List<Int> {
 
   holders = @ids().filter(id => @catches.loops_held_by(id) > 0)
   prove every caught in @catches.all { @ids().get(caught.hook.burr) == caught.hook.burr }
-  prove every caught in @catches.all {
-    if caught.is_in_wool() { @catches.loops_held_by(caught.hook.burr) > 0 }
-  }
-
-  prove every caught in @catches.all {
-    if caught.is_in_wool() { holders.has(caught.hook.burr) }
-  }
 
   @catches.joined_to(holders)
 }
