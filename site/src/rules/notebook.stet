@@ -85,6 +85,17 @@ pub fn Notebook.observe(edit self, scene: World, slipped: [Strand], move: Move?)
   @watch_hand(scene, slipped, move)
 }
 
+// Call this when the world is put back to where it was when the notes were `earlier`. The chart and
+// the cards stay, and only the work that's in progress goes back.
+pub fn Notebook.put_back(edit self, earlier: Notebook) {
+  @attempt = earlier.attempt
+
+  // A removal that has been noted since mustn't be noted again, over a later one.
+  @pending = earlier.pending.filter(waiting => {
+    @pending.any(now => now.burr == waiting.burr and now.removal == waiting.removal)
+  })
+}
+
 // By now these burrs may have been let go, and the hand may have another.
 fn Notebook.watch_pending(edit self, scene: World) {
   for waiting in replace(edit @pending, []) {

@@ -21,6 +21,10 @@ const tap_share = 0.4
 // A browser gives no pointer this id.
 const keyboard = -2
 
+// How things stood when a move began. `burr` is the one that it took.
+type Checkpoint { burr: Int, scene: World, notes: Notebook }
+  claim @scene.hand is none
+
 // It's a tap until the pointer strays. A tap on a burr that was still on its stalk throws it.
 type Drag { pointer: Int, start: Vec, tap_radius: F64, was_on_stalk: Bool, is_tap: Bool = true }
 
@@ -41,6 +45,8 @@ pub type Play {
   // This is none in free play.
   pub readonly walk: Walk? = none,
   last_picked: Int? = none,
+  // This is none if there's nothing to put back.
+  last_move: Checkpoint? = none,
   control: Control = :idle,
   unspent_time: F64 = 0.0,
   rng: Rng,
@@ -201,7 +207,11 @@ fn Play.burr_to_take(self, point: Vec, radius: F64) -> Int? {
 fn Play.choose(edit self, id: Int) {
   proved require @scene.hand is none
 
-  if not @scene.is_picked(id) { @last_picked = id }
+  if not @scene.is_picked(id) {
+    @last_picked = id
+    @last_move = none
+  }
+
   @chosen = id
   @lens.follow_burr()
 }
@@ -295,6 +305,7 @@ pub fn Play.perform(edit self, move: Move) {
   start = @scene.burrs[id].position
   @interrupt()
   @choose(id)
+  @last_move = @checkpoint()
   @control = :performing(Gesture(move, start, side, @way_to_roll(start)))
   @scene.grab(id, start)
   if edit @walk is some(trip) { trip.count_pick() }
@@ -312,6 +323,25 @@ fn Play.nearest_in_wool(self, id: Int) -> Int {
 // A burr is rolled to the right, unless it would run into another there.
 fn Play.way_to_roll(self, start: Vec) -> F64 {
   if @scene.burr_near(start + vec(80.0, 0.0), 70.0) is none { 1.0 } else { -1.0 }
+}
+
+fn Play.checkpoint(self) -> Checkpoint {
+  proved require @scene.hand is none
+
+  Checkpoint { burr: @chosen, scene: @scene, notes: @notes }
+}
+
+pub fn Play.can_put_back(self) -> Bool { @is_open() and @last_move is not none }
+
+// The world's random numbers go back with the rest of it, so a move that's made again goes the same
+// way.
+pub fn Play.put_back(edit self) {
+  if not @is_open() { return }
+  earlier = @last_move.take() else return
+  @control = :idle
+  @scene = earlier.scene
+  @notes.put_back(earlier.notes)
+  @choose(earlier.burr)
 }
 
 // Ends whatever the hand is doing, and leaves the burr where it is.

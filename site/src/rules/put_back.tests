@@ -1,0 +1,202 @@
+// Put back, tried on the rules.
+import ./gesture { Move }
+import ./helpers { after_throws }
+import ./notebook { Style }
+import ./plane { Vec, distance, step_time, vec }
+import ./play { Play }
+import ./stalks
+import ./world { World }
+
+const finger = 1
+
+fn make(edit sitting: Play, move: Move, seconds: F64) {
+  sitting.perform(move)
+  sitting.advance(seconds)
+}
+
+// Two waits of the same length can differ by a step, so tries are compared by the world's clock.
+fn make_until(edit sitting: Play, move: Move, time: F64) {
+  sitting.perform(move)
+  while sitting.scene.time < time { sitting.advance(step_time) }
+}
+
+// Burr 3 has been pressed in, and burrs 6 and 12 are on the sleeve too.
+fn pressed() -> Play {
+  var sitting = Play(1)
+  sitting.advance(1.5)
+  make(edit sitting, :press, 2.0)
+  sitting
+}
+
+fn tap(edit sitting: Play, place: Vec) {
+  sitting.pointer_down(finger, place, 40.0)
+  sitting.pointer_up(finger)
+}
+
+// This burr's catches, the burrs on the sleeve and the loops left standing.
+fn notes(sitting: Play) -> (Int, Int, Int) {
+  tally = sitting.tally()
+  (tally.catches, tally.stuck, tally.standing)
+}
+
+fn is_alike(a: World, b: World) -> Bool {
+  (a.burrs, a.stalks, a.catches) == (b.burrs, b.stalks, b.catches)
+    and (a.loops, a.sleeve, a.hand) == (b.loops, b.sleeve, b.hand)
+}
+
+fn card(sitting: Play, style: Style) -> Text {
+  removal = sitting.notes.latest.get(style) else return "empty"
+  "{removal.newtons.to_fixed(2)} N, {removal.hooks} hooks"
+}
+
+test "a pull is put back, though its burr has grown again, and a peel is tried in its place" {
+  var sitting = pressed()
+  before = copy sitting.scene
+  make(edit sitting, :pull, 6.0)
+  expect notes(sitting) == (0, 2, 22) and not sitting.scene.is_picked(3)
+
+  pulled = copy sitting
+  sitting.put_back()
+  expect notes(sitting) == (19, 3, 3)
+    and is_alike(sitting.scene, before)
+    and not sitting.can_put_back()
+  expect card(sitting, :straight) == "1.44 N, 19 hooks"
+  expect sitting.notes.trace == pulled.notes.trace and sitting.learned == pulled.learned
+
+  make(edit sitting, :roll, 6.0)
+  expect notes(sitting) == (0, 2, 22)
+  expect Style.all.map(style => card(sitting, style)) == ["1.44 N, 19 hooks", "0.23 N, 19 hooks"]
+
+  sitting.put_back()
+  make_until(edit sitting, :pull, pulled.scene.time)
+  expect card(sitting, :straight) == "1.44 N, 19 hooks" and is_alike(sitting.scene, pulled.scene)
+}
+
+test "a tap and a look aren't moves, so the press goes back, with the lens on its burr" {
+  var sitting = pressed()
+  tap(edit sitting, copy sitting.scene.burrs[6].position)
+  sitting.pointer_down(finger, vec(200.0, 400.0), 40.0)
+  sitting.advance(1.0)
+  sitting.put_back()
+  expect sitting.chosen == 3 and notes(sitting) == (7, 3, 1)
+
+  // The finger that was moving the lens is still down.
+  sitting.pointer_move(finger, vec(100.0, 400.0))
+  sitting.advance(0.1)
+  expect sitting.held_strands()
+    .all(it => distance(it.tip, sitting.lens.center) < sitting.lens.radius)
+}
+
+test "a move that's put back halfway ends with the hand empty, and fills no card" {
+  var sitting = pressed()
+  make(edit sitting, :pull, 0.5)
+  sitting.put_back()
+  expect sitting.scene.hand is none and notes(sitting) == (19, 3, 3)
+  sitting.advance(5.0)
+  expect notes(sitting) == (19, 3, 3) and sitting.notes.latest.size == 0
+  expect sitting.snaps.is_empty()
+}
+
+test "only the last move goes back, and only once" {
+  var sitting = pressed()
+  for _ in 0..2 { make(edit sitting, :pull, 6.0) }
+  expect notes(sitting) == (0, 1, 27)
+  sitting.put_back()
+  expect notes(sitting) == (5, 2, 22)
+  once = copy sitting
+  sitting.put_back()
+  expect is_alike(sitting.scene, once.scene) and sitting.chosen == once.chosen
+}
+
+test "a move can be put back on a clean sleeve, where the buttons start no other" {
+  var sitting = pressed()
+  for _ in 0..4 { make(edit sitting, :pull, 6.0) }
+  expect sitting.tally().stuck == 0 and sitting.can_put_back()
+  sitting.put_back()
+  expect sitting.tally().stuck == 1 and sitting.tally().standing == 27
+}
+
+test "a held key's repeats aren't moves, and a move that another took over from stands" {
+  var sitting = pressed()
+  make(edit sitting, :pull, 1.2)
+  var before = copy sitting.scene
+  before.let_go()
+  expect 0 < sitting.tally().catches < 19
+  for _ in 0..5 { make(edit sitting, :roll, 0.02) }
+  sitting.put_back()
+  expect is_alike(sitting.scene, before) and not sitting.can_put_back()
+}
+
+type Picking = throw | tap | hold | enter
+
+test "there's nothing to put back at first, or once a burr has been thrown or taken from its stalk" {
+  expect not Play(1).can_put_back()
+  var sitting = pressed()
+  expect sitting.can_put_back()
+  match each(Picking.all) {
+    :throw => sitting.throw_next()
+    :tap => tap(edit sitting, stalks.places[0])
+    :hold => sitting.pointer_down(finger, stalks.places[0], 40.0)
+    :enter => {
+      sitting.move_lens(stalks.places[0] - sitting.lens.place())
+      sitting.tap_under_lens()
+    }
+  }
+
+  before = copy sitting
+  sitting.put_back()
+  expect not before.can_put_back() and is_alike(sitting.scene, before.scene)
+}
+
+test "among clumps, a move that's made again goes the same way, even if it took over from another" {
+  set_time_limit(120s)
+  (seed, move, seconds) = (each(0..4), each(Move.all), each(0.0, 0.3, 4.0))
+  var sitting = after_throws(seed, 6)
+  make(edit sitting, if move == :pull { :roll } else { :pull }, 0.3 * F64(seed))
+  sitting.perform(move)
+  var unbroken = copy sitting
+  unbroken.advance(4.0)
+
+  sitting.advance(seconds)
+  sitting.put_back()
+  make_until(edit sitting, move, unbroken.scene.time)
+  expect sitting.chosen == unbroken.chosen and is_alike(sitting.scene, unbroken.scene)
+  expect sitting.notes.latest == unbroken.notes.latest
+}
+
+// Stops in the step that frees the burr's last hook.
+fn pull_clear(edit sitting: Play) {
+  sitting.perform(:pull)
+  while sitting.scene.footing(sitting.chosen) is not none { sitting.advance(step_time) }
+}
+
+test "a removal that's put back within its 0.15 seconds isn't noted" {
+  var sitting = pressed()
+  pull_clear(edit sitting)
+  sitting.advance(0.14)
+  sitting.put_back()
+  sitting.advance(1.0)
+  expect card(sitting, :straight) == "empty" and not sitting.learned.has(:pull)
+}
+
+test "an earlier removal that was still waiting for its note gets it, 0.15 seconds from its start" {
+  var sitting = pressed()
+  pull_clear(edit sitting)
+  make(edit sitting, :roll, 0.1)
+  sitting.put_back()
+  for _ in 0..71 { sitting.advance(step_time) }
+  expect card(sitting, :straight) == "empty"
+  sitting.advance(step_time)
+  expect card(sitting, :straight) == "1.44 N, 19 hooks"
+}
+
+test "an earlier removal that has had its note isn't noted again, over a later one" {
+  var sitting = pressed()
+  pull_clear(edit sitting)
+  sitting.interrupt()
+  make(edit sitting, :pull, 4.0)
+  shown = card(sitting, :straight)
+  sitting.put_back()
+  sitting.advance(1.0)
+  expect card(sitting, :straight) == shown and shown != "1.44 N, 19 hooks"
+}
