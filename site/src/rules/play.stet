@@ -26,7 +26,15 @@ type Checkpoint { burr: Int, scene: World, notes: Notebook }
   claim @scene.hand is none
 
 // It's a tap until the pointer strays. A tap on a burr that was still on its stalk throws it.
-type Drag { pointer: Int, start: Vec, tap_radius: F64, was_on_stalk: Bool, is_tap: Bool = true }
+type Drag {
+  pointer: Int,
+  start: Vec,
+  tap_radius: F64,
+  was_on_stalk: Bool,
+  // If the burr was on the sleeve, this becomes the last move once the pointer strays.
+  checkpoint: Checkpoint?,
+  is_tap: Bool = true,
+}
 
 // Only one thing has the hand at a time.
 type Control = idle | dragging(Drag) | looking(pointer: Int) | performing(Gesture)
@@ -195,7 +203,9 @@ pub fn Play.pointer_down(edit self, pointer: Int, point: Vec, radius: F64) {
 
   @choose(id)
   was_on_stalk = not @scene.is_picked(id)
-  @control = :dragging(Drag { pointer, start: point, tap_radius: tap_share * radius, was_on_stalk })
+  checkpoint: Checkpoint? = if @scene.footing(id) is none { none } else { @checkpoint() }
+  tap_radius = tap_share * radius
+  @control = :dragging(Drag { pointer, start: point, tap_radius, was_on_stalk, checkpoint })
   @scene.grab(id, point)
 }
 
@@ -216,13 +226,16 @@ fn Play.choose(edit self, id: Int) {
   @lens.follow_burr()
 }
 
+fn Play.is_looking(self, pointer: Int) -> Bool { @control is :looking(held) and held == pointer }
+
 pub fn Play.pointer_move(edit self, pointer: Int, point: Vec) {
   claim goes_on(old @walk, @walk)
 
-  if @control == :looking(pointer) { @lens.move_to(point) }
+  if @is_looking(pointer) { @lens.move_to(point) }
   if edit @control is :dragging(drag) and drag.pointer == pointer {
     if drag.is_tap and distance(point, drag.start) > drag.tap_radius {
       drag.is_tap = false
+      if drag.checkpoint.take() is some(earlier) { @last_move = earlier }
       if edit @walk is some(trip) { trip.count_pick() }
     }
 
@@ -250,7 +263,7 @@ pub fn Play.pointer_up(edit self, pointer: Int) {
 pub fn Play.pointer_cancel(edit self, pointer: Int) {
   claim if old @control is :dragging(held) { (@scene.hand is none) == (held.pointer == pointer) }
 
-  if @control == :looking(pointer) or (@control is :dragging(drag) and drag.pointer == pointer) {
+  if @is_looking(pointer) or (@control is :dragging(drag) and drag.pointer == pointer) {
     @interrupt()
   }
 }

@@ -127,7 +127,67 @@ test "a held key's repeats aren't moves, and a move that another took over from 
   expect is_alike(sitting.scene, before) and not sitting.can_put_back()
 }
 
-type Picking = throw | tap | hold | enter
+// Moves the pointer straight up from this place, at 85 units a second, and leaves it down.
+fn slide_up(edit sitting: Play, from: Vec, frames: Int) {
+  for frame in 1..=frames {
+    sitting.pointer_move(finger, from - vec(0.0, 8.5 * F64(frame)))
+    sitting.advance(0.1)
+  }
+}
+
+test "a drag goes back to when the pointer went down, and that pointer then moves nothing" {
+  var sitting = pressed()
+  (before, start) = (copy sitting.scene, copy sitting.scene.burrs[3].position)
+  sitting.pointer_down(finger, start, 40.0)
+  slide_up(edit sitting, start, frames: 5)
+  sitting.put_back()
+  expect is_alike(sitting.scene, before) and sitting.scene.hand is none
+  expect notes(sitting) == (19, 3, 3)
+
+  slide_up(edit sitting, start - vec(0.0, 42.5), frames: 50)
+  sitting.pointer_up(finger)
+  expect notes(sitting) == (19, 3, 3) and sitting.notes.latest.size == 0
+}
+
+test "a drag that has ended goes back too, and its burr is chosen" {
+  var sitting = pressed()
+  (before, start) = (copy sitting.scene, copy sitting.scene.burrs[6].position)
+  sitting.pointer_down(finger, start, 40.0)
+  sitting.pointer_move(finger, start + vec(0.0, 200.0))
+  sitting.advance(2.0)
+  sitting.pointer_up(finger)
+  sitting.advance(3.0)
+  tap(edit sitting, copy sitting.scene.burrs[12].position)
+  expect not sitting.scene.is_picked(6) and sitting.chosen == 12
+  sitting.put_back()
+  expect is_alike(sitting.scene, before) and sitting.chosen == 6
+}
+
+test "a pointer that's down on a burr, but has only wobbled, hasn't made a move" {
+  var sitting = pressed()
+  start = copy sitting.scene.burrs[6].position
+  sitting.pointer_down(finger, start, 40.0)
+  sitting.pointer_move(finger, start + vec(15.0, 0.0))
+  sitting.advance(0.3)
+  sitting.put_back()
+  sitting.pointer_move(finger, start + vec(100.0, 0.0))
+  expect notes(sitting) == (7, 3, 1) and sitting.scene.hand is none and not sitting.can_put_back()
+}
+
+test "catching a burr in the air isn't a move, so the pull that freed it goes back" {
+  var sitting = pressed()
+  before = copy sitting.scene
+  pull_clear(edit sitting)
+  sitting.advance(0.3)
+  start = copy sitting.scene.burrs[3].position
+  sitting.pointer_down(finger, start, 40.0)
+  slide_up(edit sitting, start, frames: 5)
+  expect sitting.scene.hand?.burr == 3
+  sitting.put_back()
+  expect is_alike(sitting.scene, before)
+}
+
+type Picking = throw | tap | hold | carry | enter
 
 test "there's nothing to put back at first, or once a burr has been thrown or taken from its stalk" {
   expect not Play(1).can_put_back()
@@ -137,6 +197,11 @@ test "there's nothing to put back at first, or once a burr has been thrown or ta
     :throw => sitting.throw_next()
     :tap => tap(edit sitting, stalks.places[0])
     :hold => sitting.pointer_down(finger, stalks.places[0], 40.0)
+    :carry => {
+      sitting.pointer_down(finger, stalks.places[4], 40.0)
+      slide_up(edit sitting, stalks.places[4], frames: 25)
+      expect sitting.scene.footing(4) is not none
+    }
     :enter => {
       sitting.move_lens(stalks.places[0] - sitting.lens.place())
       sitting.tap_under_lens()
