@@ -22,7 +22,7 @@ const tap_share = 0.4
 const keyboard = -2
 
 // How things stood when a move began. `burr` is the one that it took.
-type Checkpoint { burr: Int, scene: World, notes: Notebook }
+type Checkpoint { burr: Int, scene: World, notes: Notebook, walk: Walk? }
   claim @scene.hand is none
 
 // It's a tap until the pointer strays. A tap on a burr that was still on its stalk throws it.
@@ -341,7 +341,7 @@ fn Play.way_to_roll(self, start: Vec) -> F64 {
 fn Play.checkpoint(self) -> Checkpoint {
   proved require @scene.hand is none
 
-  Checkpoint { burr: @chosen, scene: @scene, notes: @notes }
+  Checkpoint { burr: @chosen, scene: @scene, notes: @notes, walk: @walk }
 }
 
 pub fn Play.can_put_back(self) -> Bool { @is_open() and @last_move is not none }
@@ -354,6 +354,7 @@ pub fn Play.put_back(edit self) {
   @control = :idle
   @scene = earlier.scene
   @notes.put_back(earlier.notes)
+  if edit @walk is some(trip) and earlier.walk is some(begun) { trip.put_back(begun) }
   @choose(earlier.burr)
 }
 

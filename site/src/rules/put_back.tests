@@ -1,6 +1,7 @@
 // Put back, tried on the rules.
+import random { Rng }
 import ./gesture { Move }
-import ./helpers { after_throws }
+import ./helpers { after_throws, at_the_start }
 import ./notebook { Style }
 import ./plane { Vec, distance, step_time, vec }
 import ./play { Play }
@@ -264,4 +265,98 @@ test "an earlier removal that has had its note isn't noted again, over a later o
   sitting.put_back()
   sitting.advance(1.0)
   expect card(sitting, :straight) == shown and shown != "1.44 N, 19 hooks"
+}
+
+// The ticket's rules, kept from outside. `last` has the world as the last move began, and its burr.
+// `touched` has the same for a pointer that's down on a burr on the sleeve, and hasn't yet strayed.
+type Model {
+  last: (World, Int)? = none,
+  touched: (World, Int)? = none,
+  button: Move? = none,
+  returns: Int = 0,
+}
+
+fn unhanded(sitting: Play) -> World {
+  var scene = copy sitting.scene
+  scene.let_go()
+  scene
+}
+
+fn Model.act(edit self, edit sitting: Play, edit rng: Rng) {
+  before = unhanded(sitting)
+  if sitting.scene.hand is none { @button = none }
+  is_dragging = sitting.scene.hand is not none and @button is none
+  match rng.below(10) {
+    0 => sitting.throw_next()
+    1 | 2 => {
+      move = Move.all[rng.below(3)]
+      sitting.perform(move)
+      if not is_dragging and @button != move and not before.stuck_burrs().is_empty() {
+        @last = (before, sitting.chosen)
+        @button = move
+      }
+    }
+    3 | 4 => {
+      id = rng.below(14)
+      sitting.pointer_down(finger, before.burrs[id].position, 40.0)
+      @button = none
+      @touched = if before.stuck_burrs().has(id) { (before, id) } else { none }
+    }
+    5 | 6 => {
+      sitting.pointer_move(
+        finger,
+        vec(1400.0 * rng.float(), if rng.chance(0.5) { 0.0 } else { 800.0 }),
+      )
+      if @touched is not none { @last = @touched.take() }
+    }
+    7 => {
+      sitting.pointer_up(finger)
+      @touched = none
+    }
+    else => {
+      @put_back(edit sitting)
+      return
+    }
+  }
+
+  if before.ids().any(id => sitting.scene.is_picked(id) and not before.is_picked(id)) {
+    @last = none
+  }
+}
+
+fn Model.put_back(edit self, edit sitting: Play) {
+  before = copy sitting
+  sitting.put_back()
+  expect sitting.notes.trace == before.notes.trace and sitting.notes.latest == before.notes.latest
+  expect sitting.learned == before.learned
+  expect sitting.walk?.score().spent == before.walk?.score().spent
+  (scene, id) = @last.take() else {
+    expect is_alike(sitting.scene, before.scene)
+    return
+  }
+
+  expect is_alike(sitting.scene, scene) and sitting.chosen == id
+  expect scene.ids().all(other => scene.is_picked(other) or not before.scene.is_picked(other))
+  @touched = none
+  @returns += 1
+}
+
+test "through rough play, in a walk or not, Put back agrees with a model" {
+  set_time_limit(120s)
+  is_walk = each(false, true)
+  var returns = 0
+  for seed in 0..8 {
+    var sitting = if is_walk { at_the_start(:thicket) } else { after_throws(seed, 6) }
+    var rng = random.new(seed), model = Model {}
+    for _ in 0..80 {
+      if not sitting.is_open() { break }
+      model.act(edit sitting, edit rng)
+      expect sitting.can_put_back() == (model.last is not none)
+      if rng.chance(0.7) { sitting.advance(0.6 * rng.float()) }
+    }
+
+    returns += model.returns
+  }
+
+  expect returns >= 30
 }

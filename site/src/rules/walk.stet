@@ -82,6 +82,10 @@ pub fn Walk.count_pick(edit self) {
   if @phase == :walking { @picks += 1 }
 }
 
+// Call this when the world is put back to where it was when the walk was `earlier`. The wool and
+// the picks never fall, so they stay spent, and so does the time.
+pub fn Walk.put_back(edit self, earlier: Walk) { @clingers = earlier.clingers }
+
 // This is rounded up, so it's only 0 when time is up.
 pub fn Walk.seconds_left(self) -> Int { @hedge.seconds - @steps_walked / steps_per_second }
 

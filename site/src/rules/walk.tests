@@ -200,6 +200,59 @@ test "the last hook has to let go 0.15 seconds before time is up, which is when 
   expect late.score().is_won() == is_won and sitting.notes.latest.has(:straight) == is_won
 }
 
+test "Put back returns a burr to a walk at once, and refunds no wool, pick or second" {
+  var sitting = at_the_start(:gap)
+  before = copy sitting.scene
+  sitting.perform(:pull)
+  sitting.advance(5.5)
+  (left, wool, _) = figures(sitting)
+  expect left == 3 and wool > 0 and sitting.scene.stalks.count(stalk => stalk is :bare) == 3
+
+  sitting.put_back()
+  expect sitting.scene.catches == before.catches and sitting.scene.loops == before.loops
+  expect figures(sitting) == (4, wool, 1) and walk_of(sitting).seconds_left() == 15
+
+  // The second try costs as much as the first.
+  drawn = walk_of(sitting).drawn
+  sitting.perform(:pull)
+  sitting.advance(5.5)
+  expect walk_of(sitting).drawn.is_near(2.0 * drawn, 1e-9) and picks(sitting) == 2
+}
+
+test "a walk has nothing to put back until its first move, and a refused throw takes nothing away" {
+  var sitting = play.walk_home(:gap)
+  while walk_of(sitting).phase is :arriving(_) {
+    sitting.perform(:pull)
+    sitting.advance(plane.step_time)
+    expect not sitting.can_put_back()
+  }
+
+  sitting.perform(:press)
+  sitting.throw_next()
+  tap(edit sitting, stalks.places[0])
+  expect sitting.can_put_back()
+}
+
+test "a last burr that's put back just before time is up loses the walk" {
+  var sitting = with_one_left()
+  lift_last_burr(edit sitting)
+  while walk_of(sitting).steps_walked < 20 * 480 - 1 { sitting.advance(plane.step_time) }
+  expect walk_of(sitting).burrs_left() == 0
+  sitting.put_back()
+  sitting.advance(0.1)
+  expect walk_of(sitting).phase == :over and walk_of(sitting).burrs_left() == 1
+}
+
+test "once a walk is over, its last move stays made" {
+  var sitting = with_one_left()
+  sitting.perform(:roll)
+  sitting.advance(6.0)
+  ended = walk_of(sitting)
+  expect ended.phase == :over and not sitting.can_put_back()
+  sitting.put_back()
+  expect walk_of(sitting) == ended and sitting.tally().stuck == 0
+}
+
 fn act_at_random(edit sitting: Play, edit rng: random.Rng) {
   place = copy sitting.scene.burrs[rng.below(14)].position
   match rng.below(7) {
