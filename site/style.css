@@ -55,14 +55,13 @@ footer { grid-area: controls; display: grid; gap: 0.6rem; padding: 0.5rem 1.5rem
 
 .controls, .moves, .options { display: flex; flex-wrap: wrap; gap: 0.4rem }
 .controls { justify-content: space-between }
-.options { gap: 0 }
 
 .moves button, .onward button:not(.primary) { border-color: #4b5534; background: #222f1e; color: var(--cream) }
 .moves button:enabled:hover { border-color: var(--gold) }
 .controls kbd { min-width: 0; padding: 0; border: 0; background: none; box-shadow: none; color: var(--gold) }
 .options button { color: #c3c0a4 }
 .options button[aria-pressed="true"] { background: #343a20; color: var(--gold) }
-.options .walk-home { margin-right: 0.4rem; border: 1px solid var(--gold); background: none; color: var(--gold) }
+.options .walk-home { border: 1px solid var(--gold); background: none; color: var(--gold) }
 
 @media (hover: none) {
   .controls kbd { display: none }
@@ -195,6 +194,7 @@ aside {
   .moves, .options, .controls button { flex: auto }
   .controls button { padding-inline: 0.5rem }
   aside { grid-template-columns: 1fr 1fr; align-items: center; align-content: start; padding: 1rem }
+  .magnifier { width: min(100%, max(29dvh, 12rem)) }
   .tally { grid-template-columns: 1fr; text-align: left }
   .tally div { flex-direction: row-reverse; align-items: center; gap: 0.5rem; padding: 0.45rem 0 }
   .tally div + div { border-top: 1px solid var(--rule); border-left: 0 }
@@ -202,14 +202,16 @@ aside {
   .strain, .removals { grid-column: 1 / -1 }
 }
 
-/* On a phone, the options have to share one row, or they would push the lens out of sight. */
+/* On a phone, the moves and the options get one row each, or they would push the lens out of sight. */
 @media (max-width: 480px) {
-  .options svg, .options kbd { display: none }
+  .options svg, .controls kbd { display: none }
+  .controls button { padding-inline: 0.25rem; font-size: 0.875rem }
   .journey dl { gap: 0.4rem }
 }
 
+/* On a phone that's on its side, the buttons need the whole width to stay in one row. */
 @media (max-height: 480px) and (orientation: landscape) {
-  main { grid-template-columns: minmax(0, 1fr) 14rem }
+  main { grid-template: "stage panel" minmax(0, 1fr) "controls controls" auto / minmax(0, 1fr) 14rem }
   h1 { margin: 0.6rem 0.8rem }
   footer { gap: 0.5rem; padding: 0.35rem 0.6rem 0.5rem }
   .hint, .journey { min-height: 2.6rem }
@@ -225,7 +227,9 @@ aside {
   dialog { width: 49rem; max-width: 98vw }
   .hedges { grid-template-columns: repeat(3, 1fr) }
   .hedges button { font-size: 0.8rem }
-  aside { padding: 0.7rem }
+  aside { gap: 0.5rem; padding: 0.6rem 0.7rem }
+  .tally dt { font-size: 0.7rem }
+  .tally dd { font-size: 1.5rem }
   .strain figcaption { flex-wrap: wrap }
   .removals { grid-template-columns: 1fr }
 }

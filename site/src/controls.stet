@@ -5,13 +5,14 @@ import ./game
 import ./rules/gesture { Move }
 import ./sound
 
-type Command = throw | perform(Move) | walk_home
+type Command = throw | perform(Move) | put_back | walk_home
 
 const moves: List<shortcuts.Command<Command>> = [
   shortcuts.Command { id: Command.throw, label: "Throw", keys: "t" },
   shortcuts.Command { id: Command.perform(:press), label: "Press", keys: "p" },
   shortcuts.Command { id: Command.perform(:pull), label: "Pull straight", keys: "s" },
   shortcuts.Command { id: Command.perform(:roll), label: "Roll off", keys: "r" },
+  shortcuts.Command { id: Command.put_back, label: "Put back", keys: "b" },
 ]
 
 const walk_home = shortcuts.Command { id: Command.walk_home, label: "Walk home", keys: "w" }
@@ -27,6 +28,7 @@ fn run(command: Command) {
   match command {
     :throw => game.throw_next()
     :perform(move) => game.perform(move)
+    :put_back => game.put_back()
     :walk_home => game.open_chooser()
   }
 }
@@ -35,6 +37,7 @@ fn is_possible(command: Command) -> Bool {
   match command {
     :throw => game.sitting.can_throw()
     :perform(_) => game.sitting.is_open() and game.tally.stuck > 0
+    :put_back => game.sitting.can_put_back()
     :walk_home => true
   }
 }

@@ -59,6 +59,8 @@ pub fn throw_next() { @sitting.throw_next() }
 
 pub fn perform(move: Move) { @sitting.perform(move) }
 
+pub fn put_back() { @sitting.put_back() }
+
 pub fn move_lens(step: Vec) { @sitting.move_lens(step) }
 
 pub fn tap_under_lens() { @sitting.tap_under_lens() }

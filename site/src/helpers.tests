@@ -4,8 +4,9 @@ import ./rules/hedges { Hedge }
 import ./rules/plane { Vec, vec }
 
 // The page, once its three opening burrs have landed.
-pub fn open_page() -> BrowserTab {
+pub fn open_page(has_touch: Bool = false) -> BrowserTab {
   tab = open_blank_tab()
+  if has_touch { tab.add_touch_screen() }
   tab.visit("/")
   tab.set_frame_rate(10)
   wait(1500ms)

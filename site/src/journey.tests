@@ -79,6 +79,15 @@ test "Slow motion slows the clock to a quarter, and the walker with it" {
 
 fn foot_of(box: BoundingBox) -> F64 { box.y + box.height }
 
+fn widened(box: BoundingBox, by: F64) -> BoundingBox {
+  BoundingBox {
+    x: box.x - by,
+    y: box.y - by,
+    width: box.width + 2.0 * by,
+    height: box.height + 2.0 * by,
+  }
+}
+
 // At each size these parts show whole, without scrolling or overlapping, and the buttons have room.
 fn expect_room(tab: BrowserTab, parts: Str) {
   for (width, height) in [(1366, 768), (768, 1024), (800, 390), (390, 800)] {
@@ -91,6 +100,11 @@ fn expect_room(tab: BrowserTab, parts: Str) {
       expect boxes[..index].all(other => not other.overlaps(box))
     }
 
+    controls = tab.bounding_boxes(css(".controls button"))
+    for index, box in controls {
+      expect controls[..index].all(other => not other.overlaps(widened(box, 4.0)))
+    }
+
     [above, buttons] = tab.bounding_boxes(css("footer > *")) else panic("the footer has two rows")
     expect buttons.y - foot_of(above) >= 8.0
     expect foot_of(tab.bounding_box(css("footer"))) - foot_of(buttons) >= 8.0
@@ -99,12 +113,33 @@ fn expect_room(tab: BrowserTab, parts: Str) {
 
 test "free play, a walk and its result each fit a laptop, a tablet and a phone either way up" {
   set_time_limit(240s)
-  tab = open_page()
+
+  // The buttons are larger on a touch screen.
+  tab = open_page(has_touch: each(false, true))
   expect_room(tab, "#stage, .hint")
   begin_walk(tab, :thicket)
   expect_room(tab, "#stage, .way, .journey dl div")
   play_alone(tab, :gap, "s")
   expect_room(tab, ".outcome, .way, .journey dl div")
+}
+
+test "Put back is disabled until a walk's first move, and then returns a burr but no wool or pick" {
+  set_time_limit(120s)
+  tab = open_page()
+  for key in ["p", "w"] { tab.press(key) }
+  tab.click(css("#hedge-gap"))
+  while tab.is_disabled("Roll off") {
+    expect tab.is_disabled("Put back")
+    wait(100ms)
+  }
+
+  expect tab.is_disabled("Put back")
+  tab.press("s")
+  wait(3500ms)
+  [seconds, left, wool, picks] = walk_figures(tab) else panic("a walk has four figures")
+  expect (seconds, left, picks) == ("17", "3", "1 of 5") and wool != "0 of 30 mm"
+  tab.press("b")
+  expect walk_figures(tab) == [seconds, "4", wool, picks] and figure(tab, "stuck") == 4
 }
 
 // The catches of each of the Thicket's burrs, found by tapping where a twin has it.

@@ -19,3 +19,17 @@ test "each hook that lets go starts one tick, unless Sound is off" {
   expect tab.texts(css("#last-straight dd")).has("freed 7 hooks")
   expect Speaker.tick.calls.size == ticks
 }
+
+test "putting a move back starts no tick" {
+  set_time_limit(120s)
+  tab = open_page()
+  for (key, pause) in [("p", 2s), ("s", 3s)] {
+    tab.press(key)
+    wait(pause)
+  }
+
+  ticks = Speaker.tick.calls.size
+  tab.press("b")
+  wait(1s)
+  expect figure(tab, "catches") == 19 and ticks >= 19 and Speaker.tick.calls.size == ticks
+}

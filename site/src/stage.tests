@@ -8,6 +8,7 @@ import ./rules/camera { Camera, framing }
 import ./rules/catches { Catch }
 import ./rules/plane { Vec, distance, heading, quarter_turn, vec }
 import ./rules/play { Play }
+import ./rules/stalks
 import ./rules/strands { Strand }
 
 with test_tabs
@@ -227,6 +228,24 @@ test "the chosen burr has a gold ring, and no other does" {
   pair.touch(pair.twin.scene.burrs[6].position)
   pair.touch(vec(300.0, 400.0))
   expect [3, 6, 12].filter(id => pair.is_ringed(id)) == [6]
+}
+
+test "a burr that's put back is drawn in its place, with its ring and beads, and not on its stalk" {
+  set_time_limit(120s)
+  var pair = Pair()
+  pair.tab.press("p")
+  pair.twin.perform(:press)
+  pair.run(20)
+  pair.begin_pull()
+  pair.run(60)
+  grown = pair.on_stage(stalks.places[3] + vec(9.0, 0.0))
+  pair.tab.press("b")
+  pair.twin.put_back()
+  pair.run(1)
+  pair.expect_beads([3])
+  expect pair.counted().size == 19 and pair.is_ringed(3)
+  bare = pair.on_stage(stalks.places[3] + vec(9.0, 0.0))
+  expect grown.r > grown.g and bare.r < bare.g
 }
 
 // Standing fuzz is a cold white, which no yarn or burr is.

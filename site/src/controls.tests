@@ -1,0 +1,118 @@
+import test_tabs { BrowserTab, css, wait }
+import ./helpers { figure, open_page, point_at }
+import ./rules/plane { Vec, vec }
+import ./rules/stalks
+
+with test_tabs
+
+// These are roughly where the burr that's pressed in rests, and one of the others.
+const top_burr = vec(648.0, 282.0)
+const low_burr = vec(548.0, 553.0)
+
+fn press_and_wait(tab: BrowserTab, key: Str, pause: Duration) {
+  tab.press(key)
+  wait(pause)
+}
+
+fn pressed_page() -> BrowserTab {
+  tab = open_page()
+  press_and_wait(tab, "p", 2s)
+  tab
+}
+
+fn tap_at(tab: BrowserTab, place: Vec) {
+  point_at(tab, place)
+  tab.pointer_down()
+  tab.pointer_up()
+}
+
+fn notes(tab: BrowserTab) -> List<Int> {
+  ["catches", "stuck", "standing"].map(id => figure(tab, id))
+}
+
+// The force and the hooks on each card that's filled.
+fn cards(tab: BrowserTab) -> List<Text> {
+  tab.texts(css(".removals dd")).filter(line => line.ends_with(" N") or line.ends_with(" hooks"))
+}
+
+fn chart_and_hint(tab: BrowserTab) -> (Text?, List<Text>, Text) {
+  (tab.attribute(css(".load"), "points"), tab.texts(css(".hint p")), tab.name_of(css(".pips")))
+}
+
+test "Put back lets a pull and a peel be tried on the same burr, and the cards keep both" {
+  set_time_limit(240s)
+  tab = pressed_page()
+  expect notes(tab) == [19, 3, 3]
+  press_and_wait(tab, "s", 6s)
+  expect notes(tab) == [0, 2, 22] and cards(tab) == ["1.44 N", "freed 19 hooks"]
+  shown = chart_and_hint(tab)
+  tab.press("b")
+  expect notes(tab) == [19, 3, 3] and cards(tab) == ["1.44 N", "freed 19 hooks"]
+  expect chart_and_hint(tab) == shown and tab.is_disabled("Put back")
+
+  both: List<Text> = ["1.44 N", "freed 19 hooks", "0.23 N", "freed 19 hooks"]
+  press_and_wait(tab, "r", 6s)
+  expect notes(tab) == [0, 2, 22] and cards(tab) == both
+
+  // The keys still work once the button that has the focus is disabled.
+  tab.click("Put back")
+  expect notes(tab) == [19, 3, 3]
+  press_and_wait(tab, "s", 6s)
+  expect notes(tab) == [0, 2, 22] and cards(tab) == both
+}
+
+test "after a tap and a look, Put back takes back the press" {
+  set_time_limit(120s)
+  tab = pressed_page()
+  tap_at(tab, low_burr)
+  expect figure(tab, "catches") < 19
+  for key in ["left", "b"] { tab.press_in(css(".magnifier"), key) }
+  expect notes(tab) == [7, 3, 1]
+}
+
+test "Put back ends a move or a drag with the hand empty, even if the pointer keeps moving" {
+  set_time_limit(240s)
+  tab = pressed_page()
+  is_drag = each(false, true)
+  point_at(tab, top_burr)
+  if is_drag { tab.pointer_down() } else { tab.press("s") }
+  for frame in 1..=15 {
+    point_at(tab, top_burr - vec(0.0, 8.5 * F64(frame)))
+    wait(100ms)
+    if frame == 5 { tab.press("b") }
+    expect tab.count(css("#stage.holding")) == if frame < 5 { 1 } else { 0 }
+    if frame >= 5 { expect notes(tab) == [19, 3, 3] }
+  }
+
+  wait(4s)
+  expect notes(tab) == [19, 3, 3] and cards(tab).is_empty()
+}
+
+test "on a clean sleeve the moves are disabled, but Put back isn't, and it works once" {
+  set_time_limit(240s)
+  tab = pressed_page()
+  for _ in 0..3 { press_and_wait(tab, "s", 6s) }
+  expect ["Press", "Pull straight", "Roll off"].all(label => tab.is_disabled(label))
+  expect figure(tab, "stuck") == 0 and tab.is_enabled("Put back")
+  for _ in 0..2 {
+    tab.press("b")
+    expect notes(tab)[1..] == [1, 27]
+  }
+}
+
+test "Put back is disabled on a fresh page, and after a throw, a tap on a stalk or Start over" {
+  set_time_limit(120s)
+  tab = open_page()
+  expect tab.is_disabled("Put back")
+  for way in 0..3 {
+    press_and_wait(tab, "p", 2s)
+    expect tab.is_enabled("Put back")
+    match way {
+      0 => tab.press("t")
+      1 => tap_at(tab, stalks.places[0])
+      else => tab.click("Start over")
+    }
+
+    expect tab.is_disabled("Put back")
+  }
+}
