@@ -42,6 +42,13 @@ fn is_possible(command: Command) -> Bool {
   }
 }
 
+// A browser sends no click for a second finger, and Put back has to work while the first is
+// dragging. If a click does follow, there's nothing left for it to put back.
+fn lift_finger(command: Command, event: PointerEvent) {
+  is_on_button = 0.0 <= event.x <= event.width and 0.0 <= event.y <= event.height
+  if command == :put_back and event.touch and is_on_button { run(command) }
+}
+
 view CommandButton(command: shortcuts.Command<Command>, ...button) {
   <button
     ...
@@ -49,6 +56,7 @@ view CommandButton(command: shortcuts.Command<Command>, ...button) {
     aria-keyshortcuts={command.keys}
     disabled={not is_possible(command.id)}
     on.click={run(command.id)}
+    on.pointerup={lift_finger(command.id, event)}
   >
     {command.label}
     <shortcuts.KeyCaps keys={command.keys}/>

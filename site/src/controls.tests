@@ -1,5 +1,5 @@
 import test_tabs { BrowserTab, css, wait }
-import ./helpers { figure, open_page, point_at }
+import ./helpers { figure, on_stage, open_page, point_at }
 import ./rules/plane { Vec, vec }
 import ./rules/stalks
 
@@ -115,4 +115,23 @@ test "Put back is disabled on a fresh page, and after a throw, a tap on a stalk 
 
     expect tab.is_disabled("Put back")
   }
+}
+
+test "a second finger can tap Put back while the first is dragging" {
+  set_time_limit(120s)
+  tab = pressed_page()
+  (start, end) = (on_stage(tab, top_burr), on_stage(tab, top_burr - vec(0.0, 200.0)))
+  tab.finger_down(css("#stage"), start.x, start.y)
+  tab.finger_move(css("#stage"), end.x, end.y)
+  wait(1s)
+
+  // A finger that slides off the button hasn't tapped it.
+  tab.finger_down("Put back", 10.0, 10.0, finger: 2)
+  tab.finger_move("Put back", 10.0, -60.0, finger: 2)
+  tab.finger_up(finger: 2)
+  expect figure(tab, "catches") == 0 and tab.count(css("#stage.holding")) == 1
+
+  tab.finger_down("Put back", 10.0, 10.0, finger: 2)
+  tab.finger_up(finger: 2)
+  expect notes(tab) == [19, 3, 3] and tab.count(css("#stage.holding")) == 0
 }
