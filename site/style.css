@@ -211,7 +211,7 @@ aside {
 
 /* On a phone that's on its side, the buttons need the whole width to stay in one row. */
 @media (max-height: 480px) and (orientation: landscape) {
-  main { grid-template: "stage panel" minmax(0, 1fr) "controls controls" auto / minmax(0, 1fr) 14rem }
+  main { grid-template: "stage panel" minmax(0, 1fr) "result panel" auto "controls controls" auto / minmax(0, 1fr) 14rem }
   h1 { margin: 0.6rem 0.8rem }
   footer { gap: 0.5rem; padding: 0.35rem 0.6rem 0.5rem }
   .hint, .journey { min-height: 2.6rem }
@@ -221,7 +221,8 @@ aside {
   .way { flex-basis: 12rem }
   .controls button, .onward button { padding-inline: 0.4rem; font-size: 0.8rem }
   .controls kbd, .options svg { display: none }
-  .outcome { grid-template-columns: auto auto; align-items: center; gap: 0.15rem 0.8rem; margin: 0.3rem; padding: 0.4rem 0.6rem }
+  /* There's no room for it on the stage, where it would hide the burrs that are left. */
+  .outcome { grid-area: result; grid-template-columns: auto auto; align-items: center; gap: 0.15rem 0.8rem; margin: 0.3rem; padding: 0.4rem 0.6rem }
   .outcome header, .outcome small { grid-column: 1 / -1 }
   .outcome ul { font-size: 0.8rem; line-height: 1.3 }
   dialog { width: 49rem; max-width: 98vw }

@@ -1,4 +1,4 @@
-// The result of a walk. It lies over the foot of the stage, clear of the lens.
+// The result of a walk. It lies over the foot of the stage, or under a low one, clear of the lens.
 import icons { Icon }
 import ./game
 import ./rules/score { Score, Star }

@@ -1,5 +1,7 @@
 import test_tabs { BrowserTab, css, wait }
-import ./helpers { begin_walk, figure, open_page, play_alone, walk_figures }
+import ./helpers { begin_walk, figure, on_stage, open_page, play_alone, walk_figures }
+import ./rules/burr
+import ./rules/play
 
 with test_tabs
 
@@ -52,4 +54,33 @@ test "Roll off alone earns two stars on the Stile, and the result says what the 
   for label in ["Another hedge", "Not now", "Free play"] { tab.tap(label) }
   wait(1s)
   expect tab.count(css(".outcome, .journey")) == 0 and figure(tab, "stuck") == 3
+}
+
+test "on a phone that's on its side, a lost walk's result hides no burr, button or lens" {
+  set_time_limit(240s)
+  tab = open_page(has_touch: each(false, true))
+  tab.resize(800, 390)
+  begin_walk(tab, :gap)
+  wait(20500ms)
+  var twin = play.walk_home(:gap)
+  twin.advance(22.5)
+
+  (result, stage) = (tab.bounding_box(css(".outcome")), tab.bounding_box(css("#stage")))
+  expect not result.overlaps(stage) and twin.scene.stuck_burrs().size == 4
+  for id in twin.scene.stuck_burrs() {
+    center = twin.scene.burrs[id].position
+    (first, last) = (on_stage(tab, center - burr.reach), on_stage(tab, center + burr.reach))
+    expect first.x >= 0.0 and first.y >= 0.0 and last.x <= stage.width and last.y <= stage.height
+    middle = first.mix(last, 0.5)
+    color = tab.color_at(css("#stage"), middle.x, middle.y)
+    expect color.r > color.g > color.b
+  }
+
+  expect tab.bounding_boxes(css("#lens, .controls button")).all(box => not box.overlaps(result))
+  for box in tab.bounding_boxes(css("#lens, button")) {
+    expect box.x >= 0.0
+      and box.y >= 0.0
+      and box.x + box.width <= 800.0
+      and box.y + box.height <= 390.0
+  }
 }
