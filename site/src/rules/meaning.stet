@@ -9,6 +9,7 @@ import ./score { Score }
 import ./stalks { Stalk }
 import ./walk { Walk }
 import ./wool { Loop }
+import ./world { World }
 
 // A catch belongs to the burr whose hook it is, and to the burr whose spine is hooked.
 pub spec fn belongs_to(caught: Catch, id: Int) -> Bool {
@@ -95,6 +96,16 @@ pub spec fn only_speed_changed(before: [Burr], after: [Burr], flung: Int?) -> Bo
     identical(after[id].position, before[id].position)
       and (flung == id or identical(after[id], before[id]))
   }
+}
+
+// Every burr, catch, loop and stalk, and the cloth, is the same. A burr that was in the hand has
+// been let go, which may have slowed it.
+pub spec fn is_as_it_was(before: World, after: World) -> Bool {
+  identical(after.catches, before.catches)
+    and identical(after.loops, before.loops)
+    and identical(after.sleeve, before.sleeve)
+    and identical(after.stalks, before.stalks)
+    and only_speed_changed(before.burrs, after.burrs, before.hand?.burr)
 }
 
 // No hook is in the wool, so no burr is on the sleeve, by itself or through a clump.

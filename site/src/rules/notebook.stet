@@ -88,6 +88,11 @@ pub fn Notebook.observe(edit self, scene: World, slipped: [Strand], move: Move?)
 // Call this when the world is put back to where it was when the notes were `earlier`. The chart and
 // the cards stay, and only the work that's in progress goes back.
 pub fn Notebook.put_back(edit self, earlier: Notebook) {
+  // Nothing that the move itself did is left waiting for a note.
+  claim every waiting in @pending {
+    any kept in earlier.pending { identical(kept, waiting) }
+  }
+
   @attempt = earlier.attempt
 
   // A removal that has been noted since mustn't be noted again, over a later one.

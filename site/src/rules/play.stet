@@ -7,7 +7,7 @@ import ./grip
 import ./hedges { Hedge }
 import ./lens { Lens }
 import ./lessons { Lesson }
-import ./meaning { catches_of, goes_on, holds_wool, is_clean, none_picked }
+import ./meaning { catches_of, goes_on, holds_wool, is_as_it_was, is_clean, none_picked }
 import ./notebook { Notebook }
 import ./plane { Vec, distance, step_time, vec }
 import ./strands { Strand }
@@ -93,10 +93,16 @@ fn on_the_arm(x: F64) -> Vec { vec(min(x, wrist_x - 110.0), 405.0) }
 pub fn Play.advance(edit self, seconds: F64) {
   claim goes_on(old @walk, @walk)
 
+  // Time doesn't change what Put back would restore.
+  claim identical(@last_move, old @last_move)
+  claim if @control is :dragging(_) { identical(@control, old @control) }
+
   @snaps.clear()
   start = @scene.time
   @unspent_time += seconds
   while @unspent_time >= step_time {
+    invariant if @control is :dragging(_) { identical(@control, old @control) }
+
     @unspent_time -= step_time
     for strand in @step() {
       @snaps.push(Snap { delay: @scene.time - start, force: min(strand.load / grip.firmest, 1.0) })
@@ -126,6 +132,7 @@ fn Play.step(edit self) -> List<Strand> {
   }
 
   claim goes_on(old @walk, @walk)
+  claim if @control is :dragging(_) { identical(@control, old @control) }
 
   if @walk?.due_throw() is some((id, x)) { @scene.throw(id, on_the_arm(x)) }
   @steer_gesture()
@@ -193,6 +200,14 @@ pub fn Play.pointer_down(edit self, pointer: Int, point: Vec, radius: F64) {
   claim identical(@walk, old @walk)
   claim if @walk is not none { none_picked(old @scene.stalks, @scene.stalks) }
 
+  // It isn't a move yet, but a drag of a burr on the sleeve remembers how things stood.
+  claim @last_move is none or identical(@last_move, old @last_move)
+  claim if @control is :dragging(held) and held.pointer == pointer {
+    if held.checkpoint is some(saved) {
+      saved.burr == @chosen and is_as_it_was(old @scene, saved.scene)
+    }
+  }
+
   if @control is :dragging(drag) and drag.pointer != pointer { return }
   @interrupt()
   id = @burr_to_take(point, radius) else {
@@ -230,6 +245,8 @@ fn Play.is_looking(self, pointer: Int) -> Bool { @control is :looking(held) and 
 
 pub fn Play.pointer_move(edit self, pointer: Int, point: Vec) {
   claim goes_on(old @walk, @walk)
+  claim identical(@last_move, old @last_move)
+    or (old @control is :dragging(held) and identical(@last_move, held.checkpoint))
 
   if @is_looking(pointer) { @lens.move_to(point) }
   if edit @control is :dragging(drag) and drag.pointer == pointer {
@@ -248,7 +265,7 @@ pub fn Play.pointer_up(edit self, pointer: Int) {
   // Lifting the pointer that's dragging a burr always lets go of it, and lifting another never
   // does.
   claim if old @control is :dragging(held) { (@scene.hand is none) == (held.pointer == pointer) }
-  claim identical(@walk, old @walk)
+  claim identical(@walk, old @walk) and identical(@last_move, old @last_move)
 
   if @control is :dragging(drag) and drag.pointer == pointer and drag.is_tap and drag.was_on_stalk {
     target = on_the_arm(drag.start.x)
@@ -307,6 +324,12 @@ pub fn Play.perform(edit self, move: Move) {
   claim identical(@scene.catches, old @scene.catches)
   claim goes_on(old @walk, @walk)
 
+  // A move that starts remembers how things stood, and which burr it took.
+  claim identical(self, old self)
+    or (@last_move is some(saved)
+      and saved.burr == @chosen
+      and is_as_it_was(old @scene, saved.scene))
+
   if @control is :dragging(_) or not @is_open() { return }
 
   // A key that's held down repeats, and a move that kept starting again would get nowhere.
@@ -349,6 +372,19 @@ pub fn Play.can_put_back(self) -> Bool { @is_open() and @last_move is not none }
 // The world's random numbers go back with the rest of it, so a move that's made again goes the same
 // way.
 pub fn Play.put_back(edit self) {
+  claim if old @last_move is some(saved) and old @is_open() {
+    identical(@scene, saved.scene) and @chosen == saved.burr and @scene.hand is none
+  } else {
+    identical(self, old self)
+  }
+
+  claim not @can_put_back()
+
+  // It wipes no chart, card or hint, adds nothing to be heard, and refunds nothing in a walk.
+  claim identical(@notes.trace, old @notes.trace) and identical(@notes.latest, old @notes.latest)
+  claim identical(@learned, old @learned) and identical(@snaps, old @snaps)
+  claim goes_on(old @walk, @walk)
+
   if not @is_open() { return }
   earlier = @last_move.take() else return
   @control = :idle
@@ -356,6 +392,34 @@ pub fn Play.put_back(edit self) {
   @notes.put_back(earlier.notes)
   if edit @walk is some(trip) and earlier.walk is some(begun) { trip.put_back(begun) }
   @choose(earlier.burr)
+}
+
+// Only the proof below calls these two.
+fn after_move(take sitting: Play, move: Move) -> Play {
+  sitting.perform(move)
+  sitting
+}
+
+fn after_retry(take sitting: Play, move: Move) -> Play {
+  sitting.put_back()
+  sitting.perform(move)
+  sitting
+}
+
+// `later` is the sitting at any time while this move is still the last. Made again after Put back,
+// the move starts from the very same world, with the hand steered in the same way. Press is only
+// tested, since its choice of burr goes by distances.
+pub proof fn a_move_starts_again_as_it_did(before: Play, move: Move, later: Play) {
+  claim if after_move(before, move) returns first {
+    if after_retry(later, move) returns second {
+      if not identical(first, before)
+          and identical(later.last_move, first.last_move)
+          and later.is_open()
+          and move != :press {
+        identical(second.scene, first.scene) and identical(second.control, first.control)
+      }
+    }
+  }
 }
 
 // Ends whatever the hand is doing, and leaves the burr where it is.
