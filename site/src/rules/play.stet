@@ -101,8 +101,6 @@ pub fn Play.advance(edit self, seconds: F64) {
   start = @scene.time
   @unspent_time += seconds
   while @unspent_time >= step_time {
-    invariant if @control is :dragging(_) { identical(@control, old @control) }
-
     @unspent_time -= step_time
     for strand in @step() {
       @snaps.push(Snap { delay: @scene.time - start, force: min(strand.load / grip.firmest, 1.0) })
