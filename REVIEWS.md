@@ -31,3 +31,44 @@ It shows in other ways too:
 - **Layout:** free play, a walk, a loss and a win, on a touch screen. The buttons are in sight and apart at the ticket's four sizes, and at 667×375 and 1024×768. At 320×568, which no ticket names, one is out of sight during a walk.
 
 I didn't listen to the sound, or try a real phone or another browser.
+
+## 2027-01-09, a second look (4da75c7)
+
+Two more bugs, both seen on the built page in Chromium. The code hasn't changed since the review above, so its bug still stands. "The pressed page" is the ticket's, whose top burr has 19 catches.
+
+### Bug: a burr that's taken off in two strokes gets only the last stroke's figures, or no card
+
+**Input.** On the pressed page at 1366×768, take the top burr, at (648, 282). Drag it 45 to the right and 6 up over a second, hold it for half a second, and let go. It has 2 catches left. Wait a second, take it again, and drag it on, 280 to the right and 40 up, until it's off.
+
+**The right answer.** The Rolling peel card says that 19 hooks were freed, and gives the greatest force of the whole peel. README.md says that "the figures cover the work since the burr or its clump last caught a loop", and this burr caught none between the press and coming off, which I checked at every step on the rules. In one stroke, the card says 0.27 N and 19 hooks.
+
+**What the page did.** The card said 0.05 N and "freed 2 hooks", though the loops left standing had gone from 3 to 22. That's a fifth of the force, in the page's main comparison.
+
+It shows in other ways too:
+- **No card at all.** With a first stroke of 55 to the right and 8 up, 1 catch is left. After the second stroke the card is still empty, and the peel doesn't count as tried, though all 19 hooks were peeled off.
+- **With the buttons.** On the pressed page, press R, click the hedge's leaves 0.9 seconds later to move the lens, wait a second, and press R again. The card said 0.06 N and 2 hooks, where R alone gives 0.23 N and 19.
+
+### Bug: after the browser resets its graphics, the picture stays broken, and shows catches that have gone
+
+**Input.** Open a fresh page at 1000×600, in a Chromium whose canvases are drawn by its GPU process. Have that process restart, as it does when a graphics driver resets. I sent DevTools' `Browser.crashGpuProcess`, with SwiftShader standing in for a GPU (`--use-gl=angle --use-angle=swiftshader --enable-unsafe-swiftshader --ignore-gpu-blocklist --enable-gpu-rasterization`). Both canvases get `contextlost` and then `contextrestored`. Then press S, and wait for the burr to fall.
+
+**The right answer.** The page looks as it did before, and with no catches counted, no beads show. SPEC.md says that "the count of catches matches those drawn".
+
+**What the page did.** The hedge, the mitten and the stitches vanished from the stage, and every burr became a black ball with no hooks. Each frame was painted over the last, so the pull left a trail of gold rings. With the count at 0, the lens still showed over a dozen beads, on stretched fibers. Start over doesn't mend it. Making the window 2 pixels wider mended the stage, but not the lens.
+
+### For the owner to decide
+
+- **Near other burrs, a real removal often fills no card.** On the Thicket, tap the burr at (986, 495) and press S. Its own 4 loops let go, 13 mm of wool is drawn out, and it comes off, yet both cards stay empty, since its neighbor was the last thing that held it. README.md excepts a burr that's "only torn from its clump", which a player wouldn't take to mean this one. Over 39 seeds with up to six throws, S and R took off 407 burrs that held wool, and 56 went unnoted, by that exception or the other two.
+- **Moving the lens with a pointer ends a button's move.** On the Gap, press S, and 0.3 seconds later click the leaves. The burr stays on, and the pick is spent. The arrow keys move the lens without ending the move.
+- **On a touch screen, the first drag is silent.** If a pull is the first thing that the player does, its 7 hooks start no tick, though Sound shows as on. The second pull ticks. Browsers hold sound back until a finger lifts, but README.md promises a tick for each hook.
+- **In a small, nearly square window the stage can vanish.** At 500×490 it has no height, and three to five buttons are out of sight. At 600×500 it's 280×200. No ticket names these sizes.
+
+### What else I tried, and found sound
+
+- **Press:** 204 burrs that held wool, lone and in clumps, and every burr of each hedge. None was knocked off, nor was one by 12 presses in a row, or by Press taking over from a pull or a roll.
+- **The pointer, on the rules:** 516 wobbly drags, away from the arm and along it, never filled the wrong card. All 33 flicks from the stalks stuck.
+- **Start over:** in 1,500 seeds, S or R alone always cleared the sleeve. One of them opened with only 2 burrs on it.
+- **Layout:** each of the six hints, the hedges' dialog and a win that couldn't be saved, at 16 sizes. At the ticket's four, every button is in sight, uncovered and apart. Both canvases keep a steady size at pixel ratios of 1.25, 2 and 3.
+- **The browser:** Caps Lock; real audio nodes, which start once for each hook; no audio at all; storage that's denied; and storage that's full and then freed, where the next win saves the earlier best too. With all 14 burrs on the sleeve, the page kept to 60 frames a second at 1366×768.
+
+I didn't listen to the sound, or try a real phone, a real GPU or another browser.
