@@ -1,5 +1,7 @@
 import test_tabs { BrowserTab, css, wait }
-import ./helpers { figure, on_stage, open_page, point_at }
+import ./helpers {
+  cards, figure, notes, on_stage, open_page, point_at, press_and_wait, pressed_page, tap_at,
+}
 import ./rules/plane { Vec, vec }
 import ./rules/stalks
 
@@ -8,32 +10,6 @@ with test_tabs
 // These are roughly where the burr that's pressed in rests, and one of the others.
 const top_burr = vec(648.0, 282.0)
 const low_burr = vec(548.0, 553.0)
-
-fn press_and_wait(tab: BrowserTab, key: Str, pause: Duration) {
-  tab.press(key)
-  wait(pause)
-}
-
-fn pressed_page() -> BrowserTab {
-  tab = open_page()
-  press_and_wait(tab, "p", 2s)
-  tab
-}
-
-fn tap_at(tab: BrowserTab, place: Vec) {
-  point_at(tab, place)
-  tab.pointer_down()
-  tab.pointer_up()
-}
-
-fn notes(tab: BrowserTab) -> List<Int> {
-  ["catches", "stuck", "standing"].map(id => figure(tab, id))
-}
-
-// The force and the hooks on each card that's filled.
-fn cards(tab: BrowserTab) -> List<Text> {
-  tab.texts(css(".removals dd")).filter(line => line.ends_with(" N") or line.ends_with(" hooks"))
-}
 
 fn chart_and_hint(tab: BrowserTab) -> (Text?, List<Text>, Text) {
   (tab.attribute(css(".load"), "points"), tab.texts(css(".hint p")), tab.name_of(css(".pips")))

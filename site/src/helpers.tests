@@ -46,3 +46,29 @@ pub fn play_alone(tab: BrowserTab, hedge: Hedge, key: Str) {
     while tab.count(css("#stage.holding")) == 1 { wait(100ms) }
   }
 }
+
+pub fn press_and_wait(tab: BrowserTab, key: Str, pause: Duration) {
+  tab.press(key)
+  wait(pause)
+}
+
+pub fn pressed_page() -> BrowserTab {
+  tab = open_page()
+  press_and_wait(tab, "p", 2s)
+  tab
+}
+
+pub fn tap_at(tab: BrowserTab, place: Vec) {
+  point_at(tab, place)
+  tab.pointer_down()
+  tab.pointer_up()
+}
+
+pub fn notes(tab: BrowserTab) -> List<Int> {
+  ["catches", "stuck", "standing"].map(id => figure(tab, id))
+}
+
+// The force and the hooks on each card that's filled.
+pub fn cards(tab: BrowserTab) -> List<Text> {
+  tab.texts(css(".removals dd")).filter(line => line.ends_with(" N") or line.ends_with(" hooks"))
+}
