@@ -246,6 +246,11 @@ pub fn Play.pointer_move(edit self, pointer: Int, point: Vec) {
   claim identical(@last_move, old @last_move)
     or (old @control is :dragging(held) and identical(@last_move, held.checkpoint))
 
+  // A tap doesn't steer a burr that's on the sleeve, whether or not it was when the tap began.
+  claim if @control is :dragging(held) and held.is_tap and old @scene.footing(@chosen) is not none {
+    identical(@scene, old @scene)
+  }
+
   if @is_looking(pointer) { @lens.move_to(point) }
   if edit @control is :dragging(drag) and drag.pointer == pointer {
     if drag.is_tap and distance(point, drag.start) > drag.tap_radius {
