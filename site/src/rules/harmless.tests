@@ -26,13 +26,15 @@ test "on any screen, a tap that wobbles is the same as a still one, and changes 
   var sitting = if seed == 0 { at_the_start(:thicket) } else { after_throws(seed, 6) }
   var rng = random.new(seed)
   sitting.advance(3.0)
+  var untouched = copy sitting
+  untouched.advance(1.5)
   for id in sitting.scene.stuck_burrs() {
     (place, radius) = (sitting.scene.burrs[id].position, 38.0 + 40.0 * rng.float())
     var still = copy sitting, wobbly = copy sitting
     hold(edit still, place, radius, 0.0, edit rng)
     hold(edit wobbly, place, radius, 0.39 * radius, edit rng)
     expect wobbly.scene.burrs == still.scene.burrs and wobbly.chosen == id
-    expect wobbly.scene.catches == sitting.scene.catches and not wobbly.can_put_back()
+    expect wobbly.scene.catches == untouched.scene.catches and not wobbly.can_put_back()
   }
 }
 

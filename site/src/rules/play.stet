@@ -259,8 +259,8 @@ pub fn Play.pointer_move(edit self, pointer: Int, point: Vec) {
       if edit @walk is some(trip) { trip.count_pick() }
     }
 
-    // A tap is free in a walk, so it mustn't be able to work a burr loose.
-    if @walk is none or not drag.is_tap { @scene.drag(point) }
+    // A tap can't be put back, and is free in a walk, so it mustn't be able to work a burr loose.
+    if not drag.is_tap or (@walk is none and @scene.footing(@chosen) is none) { @scene.drag(point) }
   }
 }
 
