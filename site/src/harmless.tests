@@ -1,6 +1,9 @@
 // A tap or a look does no harm, tried on the page.
 import test_tabs { BrowserTab, css, wait }
-import ./helpers { cards, notes, on_stage, open_page, point_at, pressed_page }
+import ./helpers {
+  begin_walk, cards, notes, on_stage, open_page, point_at, press_and_wait, pressed_page, tap_at,
+  walk_figures,
+}
 import ./rules/plane { vec }
 
 with test_tabs
@@ -47,4 +50,39 @@ test "a mouse that slips 11 pixels doesn't press its burr in" {
   wait(1s)
   tab.pointer_up()
   expect notes(tab) == [7, 3, 1]
+}
+
+const leaves = vec(300.0, 100.0)
+
+fn lens_shows_wool(tab: BrowserTab) -> Bool {
+  middle = tab.bounding_box(css("#lens")).width / 2.0
+  color = tab.color_at(css("#lens"), middle, 1.7 * middle)
+  color.b > color.g
+}
+
+test "a click on the leaves moves the lens there, and the peel runs on" {
+  set_time_limit(120s)
+  tab = pressed_page()
+  press_and_wait(tab, "r", 900ms)
+  expect lens_shows_wool(tab)
+  tap_at(tab, leaves)
+  wait(3s)
+  expect cards(tab) == ["0.23 N", "freed 19 hooks"] and not lens_shows_wool(tab)
+}
+
+test "in a walk, a pull isn't wasted by a click on the leaves, or by leaving the tab" {
+  set_time_limit(120s)
+  tab = open_page()
+  begin_walk(tab, :gap)
+  press_and_wait(tab, "s", 300ms)
+  if each(true, false) {
+    tap_at(tab, leaves)
+  } else {
+    tab.hide()
+    wait(10s)
+    tab.show()
+  }
+
+  wait(4s)
+  expect walk_figures(tab)[1..] == ["3", "25 of 30 mm", "1 of 5"]
 }
