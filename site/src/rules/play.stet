@@ -206,6 +206,9 @@ pub fn Play.pointer_down(edit self, pointer: Int, point: Vec, radius: F64) {
     }
   }
 
+  // A touch that takes no burr is only a look.
+  claim if old @burr_to_take(point, radius) is none { is_undisturbed(old self, self) }
+
   if @control is :dragging(drag) and drag.pointer != pointer { return }
   @interrupt()
   id = @burr_to_take(point, radius) else {
@@ -239,10 +242,18 @@ fn Play.choose(edit self, id: Int) {
   @lens.follow_burr()
 }
 
+// Unless a burr was being dragged, the world is just as it was, and so is any button's move.
+spec fn is_undisturbed(before: Play, after: Play) -> Bool {
+  if before.control is :dragging(_) { return true }
+  identical(after.scene, before.scene)
+    and after.chosen == before.chosen
+    and (before.control is not :performing(_) or identical(after.control, before.control))
+}
+
 fn Play.is_looking(self, pointer: Int) -> Bool { @control is :looking(held) and held == pointer }
 
 pub fn Play.pointer_move(edit self, pointer: Int, point: Vec) {
-  claim goes_on(old @walk, @walk)
+  claim goes_on(old @walk, @walk) and is_undisturbed(old self, self)
   claim identical(@last_move, old @last_move)
     or (old @control is :dragging(held) and identical(@last_move, held.checkpoint))
 
@@ -269,6 +280,7 @@ pub fn Play.pointer_up(edit self, pointer: Int) {
   // does.
   claim if old @control is :dragging(held) { (@scene.hand is none) == (held.pointer == pointer) }
   claim identical(@walk, old @walk) and identical(@last_move, old @last_move)
+  claim is_undisturbed(old self, self)
 
   if @control is :dragging(drag) and drag.pointer == pointer and drag.is_tap and drag.was_on_stalk {
     target = on_the_arm(drag.start.x)
@@ -282,13 +294,26 @@ pub fn Play.pointer_up(edit self, pointer: Int) {
 // Ends whatever this pointer was doing, without counting it as a tap.
 pub fn Play.pointer_cancel(edit self, pointer: Int) {
   claim if old @control is :dragging(held) { (@scene.hand is none) == (held.pointer == pointer) }
+  claim is_undisturbed(old self, self)
 
   if @is_looking(pointer) or (@control is :dragging(drag) and drag.pointer == pointer) {
     @interrupt()
   }
 }
 
-pub fn Play.move_lens(edit self, step: Vec) { @lens.move_by(step) }
+// Ends whatever any pointer was doing.
+pub fn Play.cancel_pointers(edit self) {
+  claim if old @control is :dragging(_) { @scene.hand is none }
+  claim is_undisturbed(old self, self)
+
+  @interrupt()
+}
+
+pub fn Play.move_lens(edit self, step: Vec) {
+  claim identical(self, Play { ..old self, lens: @lens })
+
+  @lens.move_by(step)
+}
 
 // Taps the nearest burr that the lens shows any of.
 pub fn Play.tap_under_lens(edit self) {
