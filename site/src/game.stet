@@ -88,7 +88,7 @@ pub fn pointer_up(event: PointerEvent) { @sitting.pointer_up(event.id) }
 
 pub fn pointer_cancel(event: PointerEvent) { @sitting.pointer_cancel(event.id) }
 
-// A button that's let go in another window is never reported.
+// A pointer that's lifted in another window is never reported.
 task let_go_on_blur {
   loop {
     await Window.wait_for(["blur"])

@@ -37,7 +37,7 @@ type Drag {
 }
 
 // Only one thing has the hand at a time.
-type Control = idle | dragging(Drag) | looking(pointer: Int) | performing(Gesture)
+type Control = idle | dragging(Drag) | performing(Gesture)
 
 // A hook that let go `delay` seconds into the latest advance. Its force is from 0 to 1.
 pub data Snap { delay: F64, force: F64 }
@@ -56,13 +56,15 @@ pub type Play {
   // This is none if there's nothing to put back.
   last_move: Checkpoint? = none,
   control: Control = :idle,
+  // The pointer that's moving the lens, which needs no hand.
+  looking: Int? = none,
   unspent_time: F64 = 0.0,
   rng: Rng,
 }
   // The hand has the chosen burr during a drag or a move, and is empty at all other times.
   claim match @control {
     :dragging(_) | :performing(_) => @scene.hand?.burr == @chosen
-    :idle | :looking(_) => @scene.hand is none
+    :idle => @scene.hand is none
   }
   // No burr is held while a walk's burrs arrive, or once it's over.
   claim if @walk is some(trip) and trip.phase != :walking { @scene.hand is none }
@@ -210,13 +212,14 @@ pub fn Play.pointer_down(edit self, pointer: Int, point: Vec, radius: F64) {
   claim if old @burr_to_take(point, radius) is none { is_undisturbed(old self, self) }
 
   if @control is :dragging(drag) and drag.pointer != pointer { return }
-  @interrupt()
   id = @burr_to_take(point, radius) else {
-    @control = :looking(pointer)
+    @cancel_pointers()
+    @looking = pointer
     @lens.move_to(point)
     return
   }
 
+  @interrupt()
   @choose(id)
   was_on_stalk = not @scene.is_picked(id)
   checkpoint: Checkpoint? = if @scene.footing(id) is none { none } else { @checkpoint() }
@@ -239,6 +242,7 @@ fn Play.choose(edit self, id: Int) {
   }
 
   @chosen = id
+  @looking = none
   @lens.follow_burr()
 }
 
@@ -250,8 +254,6 @@ spec fn is_undisturbed(before: Play, after: Play) -> Bool {
     and (before.control is not :performing(_) or identical(after.control, before.control))
 }
 
-fn Play.is_looking(self, pointer: Int) -> Bool { @control is :looking(held) and held == pointer }
-
 pub fn Play.pointer_move(edit self, pointer: Int, point: Vec) {
   claim goes_on(old @walk, @walk) and is_undisturbed(old self, self)
   claim identical(@last_move, old @last_move)
@@ -262,7 +264,7 @@ pub fn Play.pointer_move(edit self, pointer: Int, point: Vec) {
     identical(@scene, old @scene)
   }
 
-  if @is_looking(pointer) { @lens.move_to(point) }
+  if @looking == pointer { @lens.move_to(point) }
   if edit @control is :dragging(drag) and drag.pointer == pointer {
     if drag.is_tap and distance(point, drag.start) > drag.tap_radius {
       drag.is_tap = false
@@ -296,9 +298,8 @@ pub fn Play.pointer_cancel(edit self, pointer: Int) {
   claim if old @control is :dragging(held) { (@scene.hand is none) == (held.pointer == pointer) }
   claim is_undisturbed(old self, self)
 
-  if @is_looking(pointer) or (@control is :dragging(drag) and drag.pointer == pointer) {
-    @interrupt()
-  }
+  if @looking == pointer { @looking = none }
+  if @control is :dragging(drag) and drag.pointer == pointer { @interrupt() }
 }
 
 // Ends whatever any pointer was doing.
@@ -306,7 +307,8 @@ pub fn Play.cancel_pointers(edit self) {
   claim if old @control is :dragging(_) { @scene.hand is none }
   claim is_undisturbed(old self, self)
 
-  @interrupt()
+  @looking = none
+  if @control is :dragging(_) { @interrupt() }
 }
 
 pub fn Play.move_lens(edit self, step: Vec) {
