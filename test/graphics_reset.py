@@ -8,6 +8,7 @@ import functools
 import http.server
 import json
 import os
+import random
 import shutil
 import subprocess
 import sys
@@ -136,10 +137,40 @@ def pull_after_a_reset(tab, reset):
     yield "after a pull", tab.run(PICTURES)
 
 
+def each_canvas_alone(tab, reset):
+    """The browser resets each canvas in its own time, also those that are off the page."""
+    tab.open()
+    for index in range(tab.run("canvases.size")):
+        tab.open()
+        reset(f"lose([[...canvases][{index}]])")
+        tab.run("runFrames(1)")
+        reset("restore([...lost])")
+        tab.run("runFrames(1)")
+        yield f"canvas {index} alone", tab.run(PICTURES)
+
+
+def resets_during_moves(tab, reset):
+    """With no frame between a loss and its end, it's as if the tab had been hidden."""
+    draw = random.Random(1)
+    tab.open()
+    for turn, key in enumerate("tpsbrtsr"):
+        tab.press(key)
+        tab.run(f"runFrames({draw.randrange(8)})")
+        reset("lose(canvases)")
+        if turn % 3 == 2:
+            tab.resize(1000 + turn)
+        first = ["canvases", "[...lost].filter(it => it.isConnected)", "[...lost].filter(it => !it.isConnected)"]
+        for some in [draw.choice(first), "[...lost]"]:
+            tab.run(f"runFrames({draw.randrange(3)})")
+            reset(f"restore({some})")
+        tab.run("runFrames(1)")
+        yield f"move {turn}", tab.run(PICTURES)
+
+
 def main():
     faults = []
     with open_tab("--disable-gpu") as tab:
-        for play in [pull_after_a_reset]:
+        for play in [pull_after_a_reset, each_canvas_alone, resets_during_moves]:
             expected = list(play(tab, reset=lambda _: None))
             for (moment, shown), (_, right) in zip(play(tab, reset=tab.run), expected):
                 faults += [f"{moment}: the {name} differs" for name, a, b in zip(["stage", "lens"], shown, right) if a != b]
