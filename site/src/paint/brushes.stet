@@ -16,6 +16,12 @@ pub fn sheet(size: Vec) -> Pen {
   pen
 }
 
+// When the browser resets its graphics, it wipes each sheet in its own time, and resets its pen.
+// Nothing else takes away the round cap.
+pub fn is_wiped(picture: HTMLCanvasElement) -> Bool {
+  picture.get_context("2d")?.line_cap != :round
+}
+
 pub fn look_through(pen: Pen, camera: Camera) {
   origin = camera.corner * -camera.scale
   pen.set_transform(camera.scale, 0, 0, camera.scale, origin.x, origin.y)

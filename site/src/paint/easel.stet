@@ -4,7 +4,7 @@ import ../rules/camera { Camera, framing }
 import ../rules/meaning { catches_of }
 import ../rules/plane { Vec, vec }
 import ../rules/play { Play }
-import ./brushes { Pen, look_through, sheet }
+import ./brushes { Pen, is_wiped, look_through, sheet }
 import ./burrs { burr_picture }
 import ./fibers
 import ./hedge
@@ -12,12 +12,18 @@ import ./knit { Swatch }
 import ./marks
 import ./mitten
 
+// How many times the browser has given one of the page's canvases its context back.
+var resets = 0
+
+pub fn listen_for_resets(canvas: HTMLCanvasElement) { canvas.on_contextrestored(_ => @resets += 1) }
+
 pub type Easel {
   pen: Pen,
   size: Vec,
   backdrop: HTMLCanvasElement,
   swatch: Swatch,
   burr: HTMLCanvasElement,
+  resets_seen: Int,
 }
 
 // The size that a canvas should have, to be sharp on this screen.
@@ -46,10 +52,24 @@ fn set_up(canvas: HTMLCanvasElement, backdrop: Pen, scale: F64) -> Easel {
   canvas.width = size.x
   canvas.height = size.y
   pen = canvas.get_context("2d") else panic("this canvas is only used in 2D")
-  Easel { pen, size, backdrop: backdrop.canvas, swatch: Swatch(scale), burr: burr_picture(scale) }
+  Easel {
+    pen,
+    size,
+    backdrop: backdrop.canvas,
+    swatch: Swatch(scale),
+    burr: burr_picture(scale),
+    resets_seen: @resets,
+  }
 }
 
-pub fn Easel.fits(self) -> Bool { @size == pixel_size(@pen.canvas) }
+// Whether it's time for a new easel. There's no use in painting one until the browser can draw.
+pub fn Easel.is_stale(self) -> Bool {
+  was_reset = @resets_seen != easel.resets or [@backdrop, @swatch.image, @burr].any(is_wiped)
+  if not was_reset and @size == pixel_size(@pen.canvas) { return false }
+
+  // Not every browser can be asked.
+  not (@pen.is_context_lost() catch _ { false })
+}
 
 pub fn Easel.paint_stage(self, sitting: Play) {
   // A frame has as many beads as the page counts, and a strand for every catch.

@@ -51,7 +51,7 @@ pub fn nap_color(spot: cloth.Spot) -> Str {
 }
 
 // `cell` is the side of one stitch's square, in pixels.
-pub type Swatch { image: HTMLCanvasElement, cell: F64 }
+pub type Swatch { pub readonly image: HTMLCanvasElement, cell: F64 }
 
 pub fn Swatch.new(scale: F64) -> Swatch {
   cell = (column_width * overlap * scale * 1.2).ceil()

@@ -30,6 +30,9 @@ function signal(canvas, event) {
   canvas.getContext("2d").reset();
   canvas.dispatchEvent(new Event(event));
 }
+function blank(canvas) {
+  canvas.getContext("2d").putImageData(new ImageData(canvas.width, canvas.height), 0, 0);
+}
 function lose(some) {
   for (const canvas of some) { lost.add(canvas); signal(canvas, "contextlost"); }
 }
@@ -149,6 +152,15 @@ def each_canvas_alone(tab, reset):
         yield f"canvas {index} alone", tab.run(PICTURES)
 
 
+def only_the_events(tab, reset):
+    """The pictures are blanked with no sign of it but an event on the page's canvases, and no way to ask."""
+    tab.open()
+    reset("delete CanvasRenderingContext2D.prototype.isContextLost; canvases.forEach(blank)")
+    reset('restore(document.querySelectorAll("canvas"))')
+    tab.run("runFrames(1)")
+    yield "only the events", tab.run(PICTURES)
+
+
 def resets_during_moves(tab, reset):
     """With no frame between a loss and its end, it's as if the tab had been hidden."""
     draw = random.Random(1)
@@ -170,7 +182,7 @@ def resets_during_moves(tab, reset):
 def main():
     faults = []
     with open_tab("--disable-gpu") as tab:
-        for play in [pull_after_a_reset, each_canvas_alone, resets_during_moves]:
+        for play in [pull_after_a_reset, each_canvas_alone, only_the_events, resets_during_moves]:
             expected = list(play(tab, reset=lambda _: None))
             for (moment, shown), (_, right) in zip(play(tab, reset=tab.run), expected):
                 faults += [f"{moment}: the {name} differs" for name, a, b in zip(["stage", "lens"], shown, right) if a != b]
