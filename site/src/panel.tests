@@ -1,0 +1,58 @@
+import test_tabs { BrowserTab, css, wait }
+import ./helpers { cards, figure, notes, point_at, press_and_wait, pressed_page, tap_at }
+import ./rules/plane { Vec, vec }
+
+with test_tabs
+
+const top_burr = vec(648.0, 282.0)
+const under_the_cuff = vec(947.0, 510.0)
+
+// Leaves the pointer down.
+fn drag(tab: BrowserTab, from: Vec, by: Vec, frames: Int) {
+  point_at(tab, from)
+  tab.pointer_down()
+  for frame in 1..=frames {
+    point_at(tab, from + by * (F64(frame) / F64(frames)))
+    wait(100ms)
+  }
+}
+
+// The pressed page, a second after its top burr was peeled this far and let go.
+fn half_peeled(by: Vec) -> BrowserTab {
+  tab = pressed_page()
+  drag(tab, top_burr, by, frames: 10)
+  wait(500ms)
+  tab.pointer_up()
+  wait(1s)
+  tab
+}
+
+fn expect_the_whole_peel(tab: BrowserTab) {
+  [force, hooks] = cards(tab) else panic("just one card is filled")
+  expect hooks == "freed 19 hooks" and tab.texts(css("#last-rolled .peak")) == [force]
+  expect "0.20 N" <= force <= "0.30 N"
+}
+
+test "a peel in two strokes gets the figures of both, even if the second frees only one hook" {
+  set_time_limit(240s)
+  (first, catches) = each((vec(45.0, -6.0), 2), (vec(55.0, -8.0), 1))
+  tab = half_peeled(first)
+  expect figure(tab, "catches") == catches and cards(tab).is_empty()
+  drag(tab, top_burr + first, vec(280.0, -40.0), frames: 50)
+  expect_the_whole_peel(tab)
+  expect tab.count(css(".pips :nth-child(4).done")) == 1
+}
+
+test "the count lasts through taps, and goes back with a move that's put back" {
+  set_time_limit(240s)
+  first = vec(45.0, -6.0)
+  tab = half_peeled(first)
+  for place in [under_the_cuff, top_burr + first] { tap_at(tab, place) }
+  press_and_wait(tab, "r", 6s)
+  expect_the_whole_peel(tab)
+  shown = cards(tab)
+  tab.press("b")
+  expect notes(tab) == [2, 3, 20]
+  press_and_wait(tab, "r", 6s)
+  expect cards(tab) == shown and figure(tab, "stuck") == 2
+}
