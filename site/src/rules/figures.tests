@@ -1,0 +1,109 @@
+// The figures on the cards, checked against a ledger that's kept from outside the notebook.
+import random { Rng }
+import ./catches { Catches }
+import ./gesture { Move }
+import ./helpers { after_throws }
+import ./plane { step_time, vec }
+import ./play { Play }
+
+const finger = 1
+
+type Doing = resting | tapping | pressing | working
+
+// One burr's count. It doesn't add up the hooks as they go: a burr that comes off must have freed
+// just the `loops` that it held when the count began.
+data Account {
+  loops: Int,
+  newtons: F64 = 0.0,
+  strokes: Set<Int> = Set(),
+  was_joined: Bool = false,
+  steps_clear: Int = -1,
+}
+
+// `settled` has the accounts of the burrs whose cards were checked.
+type Ledger { open: Map<Int, Account> = Map(), turn: Int = 0, settled: List<Account> = [] }
+
+// Taps a burr, or works at it for a while that's often too short to get it off, and then waits.
+fn Ledger.take_turn(edit self, edit sitting: Play, edit rng: Rng) {
+  id = rng.choice(sitting.scene.stuck_burrs()) else return
+  start = copy sitting.scene.burrs[id].position
+  outward = if start.y < 400.0 { -1.0 } else { 1.0 }
+  @turn += 1
+  sitting.pointer_down(finger, start, 40.0)
+  match rng.below(8) {
+    0 => @run(edit sitting, :tapping, rng.below(200))
+    1..=3 => {
+      sitting.pointer_up(finger)
+      move = Move.all[rng.below(3)]
+      sitting.perform(move)
+      @run(edit sitting, if move == :press { :pressing } else { :working }, 100 + rng.below(600))
+      sitting.interrupt()
+    }
+    else => {
+      across = rng.choice([-1.0, 0.0, 1.0]) else panic("there are three ways")
+      stroke = if across == 0.0 { vec(0.0, 3.0 * outward) } else { vec(across, 0.15 * outward) }
+      sitting.pointer_move(finger, start + stroke * (17.0 + 25.0 * rng.float()))
+      @run(edit sitting, :working, 50 + rng.below(200))
+    }
+  }
+
+  sitting.pointer_up(finger)
+  @run(edit sitting, :resting, rng.below(300))
+}
+
+fn Ledger.run(edit self, edit sitting: Play, doing: Doing, steps: Int) {
+  for _ in 0..steps {
+    before = copy sitting.scene.catches
+    sitting.advance(step_time)
+    @record(before, sitting, doing)
+    @check(sitting)
+  }
+}
+
+fn Ledger.record(edit self, before: Catches, sitting: Play, doing: Doing) {
+  scene = sitting.scene
+  fresh = scene.catches.all.filter(it => it.is_in_wool() and not before.all.has(it))
+  for id in scene.ids() {
+    clump = scene.catches.clump_of(id)
+    loops = before.loops_held_by(id) + fresh.count(it => it.hook.burr == id)
+    is_held = scene.hand?.burr is some(held) and clump.has(held)
+    if @open.has(id) and fresh.any(it => clump.has(it.hook.burr)) { @open[id] = Account { loops } }
+    if is_held and doing == :pressing { _ = @open.swap_remove(id) }
+    if is_held and doing == :working and (loops > 0 or scene.footing(id) is not none) {
+      wool = scene.strands().filter(it => it.caught.is_in_wool() and clump.has(it.caught.hook.burr))
+      edit account = @open.get_or_insert(id, Account { loops })
+      account.newtons = max(account.newtons, wool.sum(it => it.load) / 25_000.0)
+      account.strokes.add(@turn)
+    }
+
+    if edit @open.get(id) is some(account) {
+      if clump.size > 1 { account.was_joined = true }
+      account.steps_clear = if scene.footing(id) is none { account.steps_clear + 1 } else { -1 }
+    }
+  }
+}
+
+fn Ledger.check(edit self, sitting: Play) {
+  for id in @open.keys() {
+    if @open[id].steps_clear < 72 { continue }
+    account = @open.swap_remove(id) else panic("it's open")
+    if account.loops < 2 or account.strokes.size == 0 or account.was_joined { continue }
+    expect sitting.notes.latest.any((_, card) => {
+      card.hooks == account.loops and card.newtons.is_near(account.newtons, 1e-9)
+    })
+
+    @settled.push(account)
+  }
+}
+
+test "however a lone burr is worked off, its card has each loop that it held, and the peak force" {
+  set_time_limit(240s)
+  var settled = List<Account>()
+  for seed in 0..20 {
+    var sitting = after_throws(seed, 0), rng = random.new(seed), ledger = Ledger {}
+    for _ in 0..16 { ledger.take_turn(edit sitting, edit rng) }
+    settled.extend(ledger.settled)
+  }
+
+  expect settled.count(account => account.strokes.size > 1) >= 10
+}
