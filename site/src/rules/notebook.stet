@@ -1,5 +1,6 @@
 // Measurements of what it takes to get a burr off. They only watch the world, and never change it.
 import ./burr { Burr }
+import ./catches { Catch }
 import ./gesture { Move }
 import ./plane { distance }
 import ./strands { Strand }
@@ -16,7 +17,7 @@ const steps_per_sample = 16
 // A burr has come off once it has stayed clear of the sleeve for this many steps, which is 0.15 s.
 pub const steps_to_come_off = 72
 
-// A burr that has turned this far since its last fresh catch, in radians, was rolled off.
+// A burr that has turned this far in its last stroke, in radians, was rolled off.
 const rolling_turn = 0.6
 
 // So was one that has turned less, but by a radian for each time that it has moved this far.
@@ -35,8 +36,20 @@ pub data Sample { newtons: F64 = 0.0, releases: Int = 0 }
 // How the clump that's in the hand is holding on to the wool.
 type Hold { releases: Int, loops: Int = 0, newtons: F64 = 0.0, millimeters: F64 = 0.0 }
 
-// The work on one burr since it last caught a loop.
-type Attempt { burr: Int, first: Burr, loops: Int, so_far: Removal = Removal {} }
+// `first` is the burr in the hand as it was when it was taken, or when its clump last caught a
+// loop.
+type Stroke { burr: Int, first: Burr }
+
+// The work on a burr and its clump since the count last began afresh, in any number of strokes.
+type Attempt {
+  freed: Set<Catch> = Set(),
+  newtons: F64 = 0.0,
+  millimeters: F64 = 0.0,
+  // The way that the clump's latest stroke went. It's none until this burr itself has been taken.
+  style: Style? = none,
+  // This is 0 in the step in which the burr comes clear of the sleeve, and -1 while it's stuck.
+  steps_clear: Int = -1,
+}
 
 // A removal that isn't noted yet, since its burr may still take hold again.
 type Pending { burr: Int, style: Style, removal: Removal, steps_clear: Int = 0 }
@@ -45,7 +58,9 @@ type Pending { burr: Int, style: Style, removal: Removal, steps_clear: Int = 0 }
 pub type Notebook {
   pub readonly trace: List<Sample> = [],
   pub readonly latest: Map<Style, Removal> = Map(),
-  attempt: Attempt? = none,
+  stroke: Stroke? = none,
+  // A burr has one from its clump's first stroke, so what it sheds as it lands isn't counted.
+  attempts: Map<Int, Attempt> = Map(),
   pending: List<Pending> = [],
   steps_traced: Int = 0,
 }
@@ -53,8 +68,8 @@ pub type Notebook {
 pub fn Notebook.new() -> Notebook { Notebook {} }
 
 // Call this after each step of the world, with the strands that slipped in it. `move` is the
-// button's move that has the hand, and is none for a pointer.
-pub fn Notebook.observe(edit self, scene: World, slipped: [Strand], move: Move?) {
+// button's move that has the hand, and is none for a pointer, which may only be tapping.
+pub fn Notebook.observe(edit self, scene: World, slipped: [Strand], move: Move?, is_tap: Bool) {
   // A card changes only to a removal whose burr has now been clear for 72 steps.
   claim every style: Style {
     identical(@latest.get(style), old @latest.get(style)) or any waiting in old @pending {
@@ -65,13 +80,18 @@ pub fn Notebook.observe(edit self, scene: World, slipped: [Strand], move: Move?)
     }
   }
 
-  // That count starts at 0 with the burr in the hand, and goes on only while the burr is clear.
+  // That count starts at 0 with a burr that has been taken, and goes on only while it's clear.
   claim every later in @pending {
-    (later.steps_clear == 0 and scene.hand?.burr == later.burr) or any earlier in old @pending {
+    (later.steps_clear == 0 and was_taken(@attempts, later.burr)) or any earlier in old @pending {
       identical(earlier, Pending { ..later, steps_clear: earlier.steps_clear })
         and later.steps_clear == earlier.steps_clear + 1
         and scene.footing(earlier.burr) is none
     }
+  }
+
+  // A burr only comes to count as taken while it's in the hand.
+  claim every id: Int {
+    if was_taken(@attempts, id) { was_taken(old @attempts, id) or scene.hand?.burr == id }
   }
 
   // A removal that a button makes is bound for that button's own card, and Press has none.
@@ -82,7 +102,15 @@ pub fn Notebook.observe(edit self, scene: World, slipped: [Strand], move: Move?)
   }
 
   @watch_pending(scene)
-  @watch_hand(scene, slipped, move)
+  @watch_catches(scene)
+  @watch_hand(scene, slipped, move, is_tap)
+  @count_freed(scene, slipped)
+  @watch_footings(scene)
+  @note_removals(scene, slipped, move)
+}
+
+spec fn was_taken(attempts: Map<Int, Attempt>, id: Int) -> Bool {
+  attempts.get(id) is some(attempt) and attempt.style is not none
 }
 
 // Call this when the world is put back to where it was when the notes were `earlier`. The chart and
@@ -93,7 +121,8 @@ pub fn Notebook.put_back(edit self, earlier: Notebook) {
     any kept in earlier.pending { identical(kept, waiting) }
   }
 
-  @attempt = earlier.attempt
+  @stroke = earlier.stroke
+  @attempts = earlier.attempts
 
   // A removal that has been noted since mustn't be noted again, over a later one.
   @pending = earlier.pending.filter(waiting => {
@@ -114,24 +143,54 @@ fn Notebook.watch_pending(edit self, scene: World) {
   }
 }
 
-fn Notebook.watch_hand(edit self, scene: World, slipped: [Strand], move: Move?) {
-  id = scene.hand?.burr else {
-    @attempt = none
-    return
+// A loop that's caught starts the count afresh for the whole clump.
+fn Notebook.watch_catches(edit self, scene: World) {
+  claim every id: Int {
+    if was_taken(@attempts, id) { was_taken(old @attempts, id) }
   }
 
+  for caught in scene.just_caught {
+    if not caught.is_in_wool() { continue }
+    for member in scene.catches.clump_of(caught.hook.burr) {
+      if @attempts.has(member) { @attempts[member] = Attempt {} }
+      if @stroke?.burr == member { @stroke = none }
+    }
+  }
+}
+
+fn Notebook.watch_hand(edit self, scene: World, slipped: [Strand], move: Move?, is_tap: Bool) {
+  claim every other: Int {
+    if was_taken(@attempts, other) { was_taken(old @attempts, other) or scene.hand?.burr == other }
+  }
+
+  earlier = @stroke.take()
+  id = scene.hand?.burr else return
   hold = hold_of(scene, id, slipped)
-  fresh = Attempt { burr: id, first: scene.burrs[id], loops: hold.loops }
-  var attempt = @attempt else fresh
-  if attempt.burr != id or hold.loops > attempt.loops { attempt = fresh }
-  if attempt.loops == 0 { return }
+  if hold.loops == 0 and hold.releases == 0 { return }
+  first = if earlier is some(stroke) and stroke.burr == id { stroke.first } else { scene.burrs[id] }
+  @stroke = Stroke { burr: id, first }
+  @extend_trace(hold)
+  if is_tap { return }
 
-  @extend_trace(Sample { newtons: hold.newtons, releases: hold.releases })
-  attempt.update(hold)
-  @attempt = attempt
+  // In a clump, a button's burr may turn any way, so only a pointer's is judged by how it moved.
+  style = if move is some(button) { card_of(button) } else { style_of(first, scene.burrs[id]) }
+  for member in scene.catches.clump_of(id) {
+    if move == :press {
+      _ = @attempts.swap_remove(member)
+      continue
+    }
 
-  // A burr that's torn from its clump holds no wool either, but hasn't come off any.
-  if hold.loops == 0 and hold.releases > 0 { @finish(attempt, scene.burrs[id], move) }
+    edit attempt = @attempts.get_or_insert(member, Attempt {})
+    attempt.newtons = max(attempt.newtons, hold.newtons)
+    attempt.millimeters = max(attempt.millimeters, hold.millimeters)
+    if member == id or attempt.style is not none { attempt.style = style }
+  }
+}
+
+table card_of(button: Move) -> Style? {
+  :press => none
+  :pull  => :straight
+  :roll  => :rolled
 }
 
 fn hold_of(scene: World, id: Int, slipped: [Strand]) -> Hold {
@@ -150,22 +209,17 @@ fn hold_of(scene: World, id: Int, slipped: [Strand]) -> Hold {
   hold
 }
 
-fn Attempt.update(edit self, hold: Hold) {
-  @so_far = Removal {
-    newtons: max(@so_far.newtons, hold.newtons),
-    millimeters: max(@so_far.millimeters, hold.millimeters),
-    hooks: @so_far.hooks + hold.releases,
-  }
-
-  @loops = hold.loops
-}
-
-fn Notebook.extend_trace(edit self, reading: Sample) {
+fn Notebook.extend_trace(edit self, hold: Hold) {
   if @steps_traced % steps_per_sample == 0 { @add_sample() }
   @steps_traced += 1
   edit sample = @trace[@trace.size - 1]
-  sample.newtons = max(sample.newtons, reading.newtons)
-  sample.releases += reading.releases
+  sample.newtons = max(sample.newtons, hold.newtons)
+  sample.releases += hold.releases
+
+  // A flat stretch of the trace sets this removal apart from the next.
+  if hold.loops == 0 {
+    for _ in 0..4 { @add_sample() }
+  }
 }
 
 fn Notebook.add_sample(edit self) {
@@ -173,22 +227,59 @@ fn Notebook.add_sample(edit self) {
   if @trace.size > trace_length { _ = @trace.remove(0) }
 }
 
-fn Notebook.finish(edit self, attempt: Attempt, body: Burr, move: Move?) {
-  // A flat stretch of the trace sets this removal apart from the next.
-  for _ in 0..4 { @add_sample() }
-
-  // A burr that only brushed the nap on its way past isn't worth a note.
-  if attempt.so_far.hooks < 2 { return }
-
-  // In a clump, a button's burr may turn any way, so only a pointer's is judged by how it moved.
-  style = match move {
-    some(:pull) => Style.straight
-    some(:roll) => Style.rolled
-    some(:press) => return
-    none => style_of(attempt.first, body)
+// A hook counts whether or not its clump is in the hand.
+fn Notebook.count_freed(edit self, scene: World, slipped: [Strand]) {
+  claim every id: Int {
+    if was_taken(@attempts, id) { was_taken(old @attempts, id) }
   }
 
-  @pending.push(Pending { burr: attempt.burr, style, removal: attempt.so_far })
+  for strand in slipped {
+    if not strand.caught.is_in_wool() { continue }
+    for member in scene.catches.clump_of(strand.caught.hook.burr) {
+      if edit @attempts.get(member) is some(attempt) { attempt.freed.add(strand.caught) }
+    }
+  }
+}
+
+// An attempt lasts until its burr has really come off.
+fn Notebook.watch_footings(edit self, scene: World) {
+  claim every id: Int {
+    if was_taken(@attempts, id) { was_taken(old @attempts, id) }
+  }
+
+  if @attempts.size == 0 { return }
+  stuck = scene.stuck_burrs()
+  for id, edit attempt in @attempts {
+    attempt.steps_clear = if stuck.has(id) { -1 } else { attempt.steps_clear + 1 }
+  }
+
+  @attempts.retain((_, attempt) => attempt.steps_clear < steps_to_come_off)
+}
+
+fn Notebook.note_removals(edit self, scene: World, slipped: [Strand], move: Move?) {
+  for id, attempt in @attempts {
+    if attempt.steps_clear != 0 or attempt.style is none { continue }
+    style = (if move is some(button) { card_of(button) } else { attempt.style }) else continue
+    removal = removal_of(scene.catches.clump_of(id).filter_map(member => @attempts.get(member)))
+
+    // A burr that's torn from its clump holds no wool either, but hasn't come off any.
+    if hold_of(scene, id, slipped).releases == 0 { continue }
+
+    // A burr that only brushed the nap on its way past isn't worth a note.
+    if removal.hooks >= 2 { @pending.push(Pending { burr: id, style, removal }) }
+  }
+}
+
+// Burrs that come off together may have been worked on apart, or together, or both.
+fn removal_of(attempts: [Attempt]) -> Removal {
+  var removal = Removal {}, freed = Set<Catch>()
+  for attempt in attempts {
+    removal.newtons = max(removal.newtons, attempt.newtons)
+    removal.millimeters = max(removal.millimeters, attempt.millimeters)
+    for caught in attempt.freed { freed.add(caught) }
+  }
+
+  Removal { ..removal, hooks: freed.size }
 }
 
 fn style_of(first: Burr, last: Burr) -> Style {

@@ -145,6 +145,55 @@ test "a pull that's given up isn't noted" {
   expect sitting.notes.latest.size == 0
 }
 
+test "a burr whose last hook slips once it has been let go is noted, by its last stroke" {
+  var sitting = pressed(1)
+  sitting.perform(:pull)
+  while sitting.held_strands().any(strand => strand.holds()) { sitting.advance(step_time) }
+  sitting.interrupt()
+  if each(false, true) {
+    sitting.pointer_down(1, sitting.scene.burrs[3].position, 40.0)
+  }
+
+  sitting.advance(0.2)
+  expect sitting.notes.latest.keys() == [Style.straight]
+  expect sitting.notes.latest[:straight].hooks == 19
+}
+
+test "a button that finishes another's work fills only its own card, with the figures of both" {
+  var sitting = pressed(1)
+  sitting.perform(:roll)
+  sitting.advance(0.7)
+  sitting.interrupt()
+  sitting.advance(1.0)
+  expect 0 < sitting.tally().catches < 19
+  sitting.perform(:pull)
+  sitting.advance(3.0)
+  expect sitting.notes.latest.keys() == [Style.straight]
+  expect sitting.notes.latest[:straight].hooks == 19
+}
+
+test "a straight pull on a burr nearby adds nothing to a peel's figures" {
+  var sitting = after_throws(1, 1)
+  expect sitting.scene.catches.clump_of(6) == [6] and sitting.chosen == 2
+  loops = sitting.scene.catches.loops_held_by(6)
+  make_with(edit sitting, 6, :roll, 0.3)
+  expect 0 < sitting.scene.catches.loops_held_by(6) < loops
+  make_with(edit sitting, 2, :pull, 3.0)
+  make_with(edit sitting, 6, :roll, 3.0)
+  (peel, pull) = (sitting.notes.latest[:rolled], sitting.notes.latest[:straight])
+  expect peel.hooks == loops and peel.newtons < 0.3
+  expect peel.millimeters < 3.0 and pull.millimeters > 10.0
+}
+
+// Taps the burr, and makes the move for this long at most.
+fn make_with(edit sitting: Play, id: Int, move: Move, seconds: F64) {
+  sitting.pointer_down(1, sitting.scene.burrs[id].position, 40.0)
+  sitting.pointer_up(1)
+  sitting.perform(move)
+  sitting.advance(seconds)
+  sitting.interrupt()
+}
+
 test "the trace keeps to its length, and stands still when nothing is held" {
   var sitting = pressed(1)
   before = copy sitting.notes.trace
@@ -213,16 +262,21 @@ test "a removal is noted by the way that the burr was dragged, however long the 
   expect noted >= 40
 }
 
-// The burr in the hand lost its last hold on the sleeve in this step. `clear_for` is the number of
-// steps that went by before it next had one, or before the session ended.
+// A burr that has been in the hand lost its last hold on the sleeve in this step.
+// `clear_for` is the number of steps that went by before it next had one, or the session ended.
 data Parting { burr: Int, step: Int, button: Move?, clear_for: Int = 0, is_over: Bool = false }
 
 // A card changed in this step, or its hint came to count as tried.
 data Entry { style: Style, step: Int }
 
 // A drawn sitting, and what was seen of it from outside the notebook. `button` is the one that last
-// took a burr, unless the pointer has taken one since.
-data Session { button: Move? = none, partings: List<Parting> = [], entries: List<Entry> = [] }
+// took a burr, unless the pointer has taken one since, and `handled` has the same for each burr.
+data Session {
+  button: Move? = none,
+  handled: Map<Int, Move?> = Map(),
+  partings: List<Parting> = [],
+  entries: List<Entry> = [],
+}
 
 const least_clear_steps = 15 * steps_per_second / 100
 
@@ -274,8 +328,16 @@ fn draw_session(seed: Int) -> Session {
       if not parting.is_over { parting.clear_for += 1 }
     }
 
-    if sitting.scene.hand?.burr is some(id) and was_stuck.has(id) and not stuck.has(id) {
-      session.partings.push(Parting { burr: id, step, button: session.button })
+    if sitting.scene.hand?.burr is some(held) {
+      for id in sitting.scene.catches.clump_of(held) {
+        if id == held or session.handled.has(id) { session.handled[id] = session.button }
+      }
+    }
+
+    is_performing = sitting.scene.hand is not none and session.button is not none
+    for id in was_stuck.filter(it => session.handled.has(it) and not stuck.has(it)) {
+      button = if is_performing { session.button } else { session.handled[id] }
+      session.partings.push(Parting { burr: id, step, button })
     }
 
     for index, style in Style.all {

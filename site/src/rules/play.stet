@@ -127,7 +127,7 @@ pub fn Play.next_lesson(self) -> Lesson? {
 // Returns the strands that slipped.
 fn Play.step(edit self) -> List<Strand> {
   // The notes are told which button has the hand.
-  claim before Notebook.observe(_, scene, _, told) {
+  claim before Notebook.observe(_, scene, _, told, _) {
     if old @control is :performing(begun) and scene.hand is not none { told == begun.move }
   }
 
@@ -138,7 +138,8 @@ fn Play.step(edit self) -> List<Strand> {
   @steer_gesture()
   slipped = @scene.step()
   move: Move? = if @control is :performing(motion) { motion.move } else { none }
-  @notes.observe(@scene, slipped, move)
+  is_tap = @control is :dragging(drag) and drag.is_tap
+  @notes.observe(@scene, slipped, move, is_tap)
   for strand in slipped { @lead_lens_to_fuzz(strand) }
   @follow_walk()
   slipped

@@ -1,7 +1,7 @@
 // The sleeve, the hedge and the burrs, and how they get from one moment to the next.
 import random { Rng }
 import ./burr { Burr, Push }
-import ./catches { Catches }
+import ./catches { Catch, Catches }
 import ./cloth { Cloth, Side }
 import ./forces
 import ./grip
@@ -29,6 +29,8 @@ pub type World {
   pub readonly time: F64 = 0.0,
   // How much longer the loops got in the latest step, all together.
   pub readonly just_drawn: F64 = 0.0,
+  // The catches that were made in the latest step.
+  pub readonly just_caught: List<Catch> = [],
   rng: Rng,
 }
   claim not (@just_drawn < 0.0)
@@ -255,9 +257,16 @@ fn World.move_hand(edit self) {
 }
 
 fn World.snag(edit self) {
-  claim identical(self, World { ..old self, catches: @catches, rng: @rng })
+  claim identical(self, World {
+    ..old self,
+    catches: @catches,
+    just_caught: @just_caught,
+    rng: @rng,
+  })
+
   claim every caught in old @catches.all { @catches.all.has(caught) }
 
+  earlier = @catches.all.size
   for id in 0..@burrs.size {
     if not @is_picked(id) { continue }
     snagging.snag_wool(edit @catches, id, @burrs[id], @holder(id), @loops, @sleeve, edit @rng)
@@ -266,6 +275,8 @@ fn World.snag(edit self) {
       snagging.snag_burr(edit @catches, id, other, @burrs, @holder(id), edit @rng)
     }
   }
+
+  @just_caught = @catches.all[earlier..]
 }
 
 fn World.release_overloaded(edit self) -> List<Strand> {
