@@ -1,5 +1,8 @@
 import test_tabs { BrowserTab, css, wait }
-import ./helpers { cards, figure, notes, point_at, press_and_wait, pressed_page, tap_at }
+import ./helpers {
+  begin_walk, cards, figure, notes, open_page, point_at, press_and_wait, pressed_page, tap_at,
+  walk_figures,
+}
 import ./rules/plane { Vec, vec }
 
 with test_tabs
@@ -55,4 +58,27 @@ test "the count lasts through taps, and goes back with a move that's put back" {
   expect notes(tab) == [2, 3, 20]
   press_and_wait(tab, "r", 6s)
   expect cards(tab) == shown and figure(tab, "stuck") == 2
+}
+
+fn pull_in_the_thicket(place: Vec) -> BrowserTab {
+  tab = open_page()
+  begin_walk(tab, :thicket)
+  tap_at(tab, place)
+  press_and_wait(tab, "s", 5s)
+  tab
+}
+
+test "a burr that tears its own loops out is noted, though a neighbor held it last" {
+  set_time_limit(240s)
+  tab = pull_in_the_thicket(vec(986.0, 495.0))
+  expect walk_figures(tab)[1..] == ["11", "13 of 80 mm", "1 of 7"]
+  [force, hooks] = cards(tab) else panic("just one card is filled")
+  expect hooks == "freed 6 hooks" and tab.texts(css("#last-straight .peak")) == [force]
+  expect "0.65 N" <= force <= "0.75 N"
+}
+
+test "a burr that only hung from others is torn away without a note, though it takes one along" {
+  set_time_limit(240s)
+  tab = pull_in_the_thicket(vec(766.0, 597.0))
+  expect walk_figures(tab)[1] == "10" and cards(tab).is_empty()
 }
