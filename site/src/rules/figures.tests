@@ -2,7 +2,8 @@
 import random { Rng }
 import ./catches { Catches }
 import ./gesture { Move }
-import ./helpers { after_throws }
+import ./helpers { after_throws, at_the_start }
+import ./notebook { Removal, Style }
 import ./plane { step_time, vec }
 import ./play { Play }
 
@@ -10,17 +11,35 @@ const finger = 1
 
 type Doing = resting | tapping | pressing | working
 
-// One burr's count. It doesn't add up the hooks as they go: a burr that comes off must have freed
-// just the `loops` that it held when the count began.
+// One burr's count. It doesn't add up the burr's own hooks as they go: one that comes off must have
+// freed just the `loops` that it held when the count began. `others` is what its clump has lost.
 data Account {
   loops: Int,
+  others: Int = 0,
   newtons: F64 = 0.0,
   strokes: Set<Int> = Set(),
-  was_joined: Bool = false,
+  was_taken: Bool = false,
+  // These three are about the step in which it last came clear.
   steps_clear: Int = -1,
+  was_torn: Bool = false,
+  was_alone: Bool = false,
 }
 
-// `settled` has the accounts of the burrs whose cards were checked.
+// Whether a card must be filled once this burr has come off.
+fn Account.earns_a_note(self) -> Bool {
+  @was_taken and (@loops >= 2 or (not @was_torn and @loops + @others >= 2))
+}
+
+// Burrs that come off with it may bring earlier work of their own.
+fn Account.matches(self, card: Removal) -> Bool {
+  if @was_alone {
+    card.hooks == @loops + @others and card.newtons.is_near(@newtons, 1e-9)
+  } else {
+    card.hooks >= @loops + @others and card.newtons > @newtons - 1e-9
+  }
+}
+
+// `settled` has the accounts of the burrs that were taken, and have come off.
 type Ledger { open: Map<Int, Account> = Map(), turn: Int = 0, settled: List<Account> = [] }
 
 // Taps a burr, or works at it for a while that's often too short to get it off, and then waits.
@@ -53,16 +72,17 @@ fn Ledger.take_turn(edit self, edit sitting: Play, edit rng: Rng) {
 
 fn Ledger.run(edit self, edit sitting: Play, doing: Doing, steps: Int) {
   for _ in 0..steps {
-    before = copy sitting.scene.catches
+    (before, cards) = (copy sitting.scene.catches, copy sitting.notes.latest)
     sitting.advance(step_time)
     @record(before, sitting, doing)
-    @check(sitting)
+    @check(cards, sitting.notes.latest)
   }
 }
 
 fn Ledger.record(edit self, before: Catches, sitting: Play, doing: Doing) {
   scene = sitting.scene
   fresh = scene.catches.all.filter(it => it.is_in_wool() and not before.all.has(it))
+  gone = before.all.filter(it => it.is_in_wool() and not scene.catches.all.has(it))
   for id in scene.ids() {
     clump = scene.catches.clump_of(id)
     loops = before.loops_held_by(id) + fresh.count(it => it.hook.burr == id)
@@ -74,26 +94,29 @@ fn Ledger.record(edit self, before: Catches, sitting: Play, doing: Doing) {
       edit account = @open.get_or_insert(id, Account { loops })
       account.newtons = max(account.newtons, wool.sum(it => it.load) / 25_000.0)
       account.strokes.add(@turn)
+      if scene.hand?.burr == id { account.was_taken = true }
     }
 
     if edit @open.get(id) is some(account) {
-      if clump.size > 1 { account.was_joined = true }
+      lost = gone.filter(it => clump.has(it.hook.burr))
+      account.others += lost.count(it => it.hook.burr != id)
       account.steps_clear = if scene.footing(id) is none { account.steps_clear + 1 } else { -1 }
+      if account.steps_clear == 0 {
+        account.was_torn = lost.is_empty()
+        account.was_alone = clump.size == 1
+      }
     }
   }
 }
 
-fn Ledger.check(edit self, sitting: Play) {
-  for id in @open.keys() {
-    if @open[id].steps_clear < 72 { continue }
-    account = @open.swap_remove(id) else panic("it's open")
-    if account.loops < 2 or account.strokes.size == 0 or account.was_joined { continue }
-    expect sitting.notes.latest.any((_, card) => {
-      card.hooks == account.loops and card.newtons.is_near(account.newtons, 1e-9)
-    })
-
-    @settled.push(account)
-  }
+// The cards change just when a burr that earns a note comes off, and then show its figures.
+fn Ledger.check(edit self, before: Map<Style, Removal>, cards: Map<Style, Removal>) {
+  off = @open.values().filter(account => account.steps_clear == 72 and account.was_taken)
+  @open.retain((_, account) => account.steps_clear < 72)
+  due = off.filter(account => account.earns_a_note())
+  if due.is_empty() { expect cards == before }
+  for account in due { expect cards.any((_, card) => account.matches(card)) }
+  @settled.extend(off)
 }
 
 test "however a lone burr is worked off, its card has each loop that it held, and the peak force" {
@@ -106,4 +129,19 @@ test "however a lone burr is worked off, its card has each loop that it held, an
   }
 
   expect settled.count(account => account.strokes.size > 1) >= 10
+}
+
+test "among clumps, a burr that frees two loops is noted whatever held it last, and a hanger isn't" {
+  set_time_limit(240s)
+  var settled = List<Account>()
+  for seed in 0..16 {
+    var sitting = if seed < 4 { at_the_start(:thicket) } else { after_throws(seed, 11) }
+    var rng = random.new(seed), ledger = Ledger {}
+    for _ in 0..24 { ledger.take_turn(edit sitting, edit rng) }
+    settled.extend(ledger.settled)
+  }
+
+  torn = settled.filter(account => account.was_torn)
+  expect torn.count(account => account.loops >= 2 and account.others > 0) >= 5
+  expect torn.count(account => account.loops == 0 and account.others >= 2) >= 3
 }
