@@ -1,7 +1,7 @@
 import test_tabs { BrowserTab, css, wait }
 import ./helpers {
-  begin_walk, cards, figure, notes, open_page, point_at, press_and_wait, pressed_page, tap_at,
-  walk_figures,
+  begin_walk, cards, figure, notes, on_stage, open_page, point_at, press_and_wait, pressed_page,
+  tap_at, walk_figures,
 }
 import ./rules/plane { Vec, vec }
 
@@ -12,10 +12,12 @@ const under_the_cuff = vec(947.0, 510.0)
 
 // Leaves the pointer down.
 fn drag(tab: BrowserTab, from: Vec, by: Vec, frames: Int) {
+  (start, end) = (on_stage(tab, from), on_stage(tab, from + by))
   point_at(tab, from)
   tab.pointer_down()
   for frame in 1..=frames {
-    point_at(tab, from + by * (F64(frame) / F64(frames)))
+    pixel = start.mix(end, F64(frame) / F64(frames))
+    tab.point_at(css("#stage"), pixel.x, pixel.y)
     wait(100ms)
   }
 }

@@ -19,15 +19,16 @@ data Account {
   newtons: F64 = 0.0,
   strokes: Set<Int> = Set(),
   was_taken: Bool = false,
-  // These three are about the step in which it last came clear.
+  // These four are about the step in which it last came clear.
   steps_clear: Int = -1,
   was_torn: Bool = false,
   was_alone: Bool = false,
+  was_in_a_press: Bool = false,
 }
 
 // Whether a card must be filled once this burr has come off.
 fn Account.earns_a_note(self) -> Bool {
-  @was_taken and (@loops >= 2 or (not @was_torn and @loops + @others >= 2))
+  @was_taken and not @was_in_a_press and (@loops >= 2 or (not @was_torn and @loops + @others >= 2))
 }
 
 // Burrs that come off with it may bring earlier work of their own.
@@ -104,18 +105,24 @@ fn Ledger.record(edit self, before: Catches, sitting: Play, doing: Doing) {
       if account.steps_clear == 0 {
         account.was_torn = lost.is_empty()
         account.was_alone = clump.size == 1
+        account.was_in_a_press = doing == :pressing and scene.hand is not none
       }
     }
   }
 }
 
-// The cards change just when a burr that earns a note comes off, and then show its figures.
+// The cards change just when a burr that earns a note comes off, and then show its figures. If two
+// come off in one step, a card can show only one of them.
 fn Ledger.check(edit self, before: Map<Style, Removal>, cards: Map<Style, Removal>) {
   off = @open.values().filter(account => account.steps_clear == 72 and account.was_taken)
   @open.retain((_, account) => account.steps_clear < 72)
   due = off.filter(account => account.earns_a_note())
-  if due.is_empty() { expect cards == before }
-  for account in due { expect cards.any((_, card) => account.matches(card)) }
+  if due.is_empty() {
+    expect cards == before
+  } else {
+    expect due.any(account => cards.any((_, card) => account.matches(card)))
+  }
+
   @settled.extend(off)
 }
 
@@ -134,7 +141,9 @@ test "however a lone burr is worked off, its card has each loop that it held, an
 test "among clumps, a burr that frees two loops is noted whatever held it last, and a hanger isn't" {
   set_time_limit(240s)
   var settled = List<Account>()
-  for seed in 0..16 {
+
+  // In seed 110 a Press knocks another clump off, and in 309 two burrs part as they come clear.
+  for seed in List.filled_by(32, seed => seed) + [110, 309] {
     var sitting = if seed < 4 { at_the_start(:thicket) } else { after_throws(seed, 11) }
     var rng = random.new(seed), ledger = Ledger {}
     for _ in 0..24 { ledger.take_turn(edit sitting, edit rng) }

@@ -262,11 +262,13 @@ fn Notebook.note_removals(edit self, scene: World, slipped: [Strand], move: Move
     style = (if move is some(button) { card_of(button) } else { attempt.style }) else continue
     removal = removal_of(scene.catches.clump_of(id).filter_map(member => @attempts.get(member)))
 
-    // A burr that's torn from its clump holds no wool either, but hasn't come off any.
-    if hold_of(scene, id, slipped).releases == 0 { continue }
-
-    // A burr that only brushed the nap on its way past isn't worth a note.
-    if removal.hooks >= 2 { @pending.push(Pending { burr: id, style, removal }) }
+    // One that only brushed the nap on its way past isn't worth a note, and nor is one that only
+    // hung from others, unless its clump came out of the wool with it.
+    own_loops = attempt.freed.count(caught => caught.hook.burr == id)
+    left_the_wool = hold_of(scene, id, slipped).releases > 0
+    if own_loops >= 2 or (left_the_wool and removal.hooks >= 2) {
+      @pending.push(Pending { burr: id, style, removal })
+    }
   }
 }
 
