@@ -1,5 +1,7 @@
 # Reviews
 
+The bugs below have since been fixed, and the questions settled. README.md says what holds today.
+
 ## 2027-01-09, after Put back (d29944c)
 
 One bug. "The notes" are this burr's catches, the burrs on the sleeve and the loops left standing. Places are in the world's units.

@@ -36,8 +36,7 @@ pub data Sample { newtons: F64 = 0.0, releases: Int = 0 }
 // How the clump that's in the hand is holding on to the wool.
 type Hold { releases: Int, loops: Int = 0, newtons: F64 = 0.0, millimeters: F64 = 0.0 }
 
-// `first` is the burr in the hand as it was when it was taken, or when its clump last caught a
-// loop.
+// `first` is how the burr in the hand lay when it was taken, or when its clump last caught a loop.
 type Stroke { burr: Int, first: Burr }
 
 // The work on a burr and its clump since the count last began afresh, in any number of strokes.
