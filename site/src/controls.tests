@@ -1,6 +1,7 @@
 import test_tabs { BrowserTab, css, wait }
 import ./helpers {
-  cards, figure, notes, on_stage, open_page, point_at, press_and_wait, pressed_page, tap_at,
+  begin_walk, cards, figure, notes, on_stage, open_page, point_at, press_and_wait, pressed_page,
+  tap_at,
 }
 import ./rules/plane { Vec, vec }
 import ./rules/stalks
@@ -110,4 +111,30 @@ test "a second finger can tap Put back while the first is dragging" {
   tab.finger_down("Put back", 10.0, 10.0, finger: 2)
   tab.finger_up(finger: 2)
   expect notes(tab) == [19, 3, 3] and tab.count(css("#stage.holding")) == 0
+}
+
+test "Throw is disabled while the hedge is bare, and enabled once a burr has grown again" {
+  set_time_limit(240s)
+  tab = open_page()
+  for _ in 0..11 { press_and_wait(tab, "t", 600ms) }
+  expect figure(tab, "stuck") == 14 and tab.is_disabled("Throw")
+  before = notes(tab)
+  press_and_wait(tab, "t", 600ms)
+  expect notes(tab)[..2] == before[..2]
+  press_and_wait(tab, "s", 8s)
+  expect figure(tab, "stuck") == 13 and tab.is_enabled("Throw")
+}
+
+fn switches(tab: BrowserTab) -> List<Text?> {
+  ["Slow motion", "Sound"].map(label => tab.attribute(label, "aria-pressed"))
+}
+
+test "Slow motion and Sound stay as they were set, through Start over and the choice of a hedge" {
+  set_time_limit(120s)
+  tab = open_page()
+  expect switches(tab) == ["false", "true"]
+  for label in ["Slow motion", "Sound", "Start over"] { tab.click(label) }
+  expect switches(tab) == ["true", "false"]
+  begin_walk(tab, :gap)
+  expect switches(tab) == ["true", "false"]
 }

@@ -37,6 +37,11 @@ pub fn begin_walk(tab: BrowserTab, hedge: Hedge) {
 // The seconds, the burrs, the wool and the picks.
 pub fn walk_figures(tab: BrowserTab) -> List<Text> { tab.texts(css(".journey dd")) }
 
+// The stars, the heading and the three lines of a walk's result.
+pub fn result_on(tab: BrowserTab) -> List<Text> {
+  [tab.name_of(css(".outcome .stars"))] + tab.texts(css(".outcome :is(h2, li)"))
+}
+
 // Presses the key a second after the clock starts, and again a second after each move ends.
 pub fn play_alone(tab: BrowserTab, hedge: Hedge, key: Str) {
   begin_walk(tab, hedge)

@@ -1,5 +1,8 @@
-import test_tabs { BoundingBox, BrowserTab, css, wait }
-import ./helpers { begin_walk, figure, on_stage, open_page, play_alone, point_at, walk_figures }
+import test_tabs { BoundingBox, BrowserTab, becomes_true, css, wait }
+import ./helpers {
+  begin_walk, figure, on_stage, open_page, play_alone, point_at, press_and_wait, result_on,
+  walk_figures,
+}
 import ./rules/plane { vec }
 import ./rules/play { Play }
 import ./rules/stalks
@@ -75,6 +78,65 @@ test "Slow motion slows the clock to a quarter, and the walker with it" {
   expect figure(tab, "seconds") == 18
   share = tab.bounding_box(css(".walked")).width / tab.bounding_box(css(".ahead")).width
   expect share.is_near(0.1, 0.01)
+}
+
+test "the clock runs on while the hedges are offered, and stands still while the tab is left" {
+  set_time_limit(120s)
+  tab = open_page()
+  begin_walk(tab, :gap)
+  press_and_wait(tab, "w", 5500ms)
+  tab.press("escape")
+  expect walk_figures(tab)[..2] == ["15", "4"]
+
+  begin_walk(tab, :gap)
+  wait(2500ms)
+  expect figure(tab, "seconds") == 18
+  tab.hide()
+  wait(1m)
+  tab.show()
+  wait(100ms)
+  expect figure(tab, "seconds") == 18
+}
+
+// The names of the figures that have the warning color.
+fn warnings(tab: BrowserTab) -> List<Text> { tab.texts(css(".journey .exceeded dt")) }
+
+fn wool_drawn(tab: BrowserTab) -> Int {
+  shown = walk_figures(tab)[2].strip_suffix(" of 30 mm") else panic("the Gap allows 30 mm")
+  shown.to_int() else panic("the wool is a whole number")
+}
+
+test "the wool has the warning color once it's over its allowance, which costs a star" {
+  set_time_limit(240s)
+  tab = open_page()
+  begin_walk(tab, :gap)
+  for pull, millimeters in [25, 42, 59, 70] {
+    press_and_wait(tab, "s", 4s)
+    expect (wool_drawn(tab) - millimeters).abs() <= 1
+    expect warnings(tab) == if pull == 0 { [] } else { ["Wool drawn out"] }
+  }
+
+  expect becomes_true(4s, () => tab.count(css(".outcome")) == 1)
+  expect result_on(tab) == [
+    "2 of 3 stars",
+    "A clean sleeve!",
+    "0 burrs left",
+    "{wool_drawn(tab)} mm of wool: needed 30 mm or less",
+    "4 picks",
+  ]
+}
+
+test "the picks are plain at their allowance, and have the warning color beyond it" {
+  set_time_limit(120s)
+  tab = open_page()
+  begin_walk(tab, :gap)
+  for picks in 1..=6 {
+    press_and_wait(tab, "p", 1500ms)
+    expect walk_figures(tab)[3] == "{picks} of 5"
+    expect warnings(tab) == if picks <= 5 { [] } else { ["Picks"] }
+  }
+
+  expect (wool_drawn(tab) - 10).abs() <= 1
 }
 
 fn foot_of(box: BoundingBox) -> F64 { box.y + box.height }

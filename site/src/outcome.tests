@@ -1,13 +1,11 @@
 import test_tabs { BrowserTab, css, wait }
-import ./helpers { begin_walk, figure, on_stage, open_page, play_alone, walk_figures }
+import ./helpers {
+  begin_walk, figure, on_stage, open_page, play_alone, press_and_wait, result_on, walk_figures,
+}
 import ./rules/burr
 import ./rules/play
 
 with test_tabs
-
-fn result_on(tab: BrowserTab) -> List<Text> {
-  [tab.name_of(css(".outcome .stars"))] + tab.texts(css(".outcome :is(h2, li)"))
-}
 
 test "a walk that's left alone is lost, its result stays fixed, and Again starts it afresh" {
   set_time_limit(240s)
@@ -35,6 +33,19 @@ test "a walk that's left alone is lost, its result stays fixed, and Again starts
   expect walk_figures(tab) == ["20", "4", "0 of 30 mm", "0 of 5"]
   tab.press("r")
   expect walk_figures(tab)[3] == "1 of 5"
+}
+
+test "a lost walk's result counts what's left, and has one burr or one pick in the singular" {
+  set_time_limit(240s)
+  (key, presses, burrs, picks) =
+    each(("r", 3, "1 burr left", "3 picks"), ("s", 1, "3 burrs left", "1 pick"))
+  tab = open_page()
+  begin_walk(tab, :gap)
+  for _ in 0..presses { press_and_wait(tab, key, 3s) }
+  wait(20100ms - 3s * presses)
+  lines = result_on(tab)
+  expect lines[..3] == ["0 of 3 stars", "Out of time", "{burrs}: needed a clean sleeve"]
+  expect lines[4] == "{picks}: needed a win with 5 or fewer"
 }
 
 test "Roll off alone earns two stars on the Stile, and the result says what the third needed" {
