@@ -1,21 +1,18 @@
 // Measurements of what it takes to get a burr off. They only watch the world, and never change it.
 import ./burr { Burr }
 import ./catches { Catch }
+import ./clearance { Clearance }
 import ./gesture { Move }
-import ./plane { distance }
+import ./plane { distance, units_per_millimeter }
 import ./strands { Strand }
 import ./world { World }
 
-// These make a burr about 2 cm across, and give it about the grip of a real one.
+// This gives a burr about the grip of a real one.
 const load_per_newton = 25_000.0
-pub const units_per_millimeter = 3.0
 
 // The trace has the last four seconds of work, at 30 samples a second.
 pub const trace_length = 120
 const steps_per_sample = 16
-
-// A burr has come off once it has stayed clear of the sleeve for this many steps, which is 0.15 s.
-pub const steps_to_come_off = 72
 
 // A burr that has turned this far in its last stroke, in radians, was rolled off.
 const rolling_turn = 0.6
@@ -46,13 +43,12 @@ type Attempt {
   millimeters: F64 = 0.0,
   // The way that the clump's latest stroke went. It's none until this burr itself has been taken.
   style: Style? = none,
-  // This is 0 in the step in which the burr comes clear of the sleeve, and -1 while it's stuck.
-  steps_clear: Int = -1,
+  clearance: Clearance = :stuck,
 }
 
 // A removal that isn't noted yet, since its burr may still take hold again.
-type Pending { burr: Int, style: Style, removal: Removal, steps_clear: Int = 0 }
-  claim 0 <= @steps_clear < steps_to_come_off
+type Pending { burr: Int, style: Style, removal: Removal, clearance: Clearance }
+  claim @clearance is :clear(steps) and 0 <= steps < 72
 
 pub type Notebook {
   pub readonly trace: List<Sample> = [],
@@ -74,18 +70,21 @@ pub fn Notebook.observe(edit self, scene: World, slipped: [Strand], move: Move?,
     identical(@latest.get(style), old @latest.get(style)) or any waiting in old @pending {
       waiting.style == style
         and identical(@latest.get(style), some(waiting.removal))
-        and waiting.steps_clear + 1 >= 72
-        and scene.footing(waiting.burr) is none
+        and waiting.clearance == :clear(71)
+        and not scene.stuck_burrs().has(waiting.burr)
     }
   }
 
   // That count starts at 0 with a burr that has been taken, and goes on only while it's clear.
   claim every later in @pending {
-    (later.steps_clear == 0 and was_taken(@attempts, later.burr)) or any earlier in old @pending {
-      identical(earlier, Pending { ..later, steps_clear: earlier.steps_clear })
-        and later.steps_clear == earlier.steps_clear + 1
-        and scene.footing(earlier.burr) is none
-    }
+    (later.clearance == :clear(0) and was_taken(@attempts, later.burr))
+      or any earlier in old @pending {
+        identical(earlier, Pending { ..later, clearance: earlier.clearance })
+          and earlier.clearance is :clear(steps)
+          and later.clearance is :clear(more)
+          and more == steps + 1
+          and not scene.stuck_burrs().has(earlier.burr)
+      }
   }
 
   // A burr only comes to count as taken while it's in the hand.
@@ -95,16 +94,18 @@ pub fn Notebook.observe(edit self, scene: World, slipped: [Strand], move: Move?,
 
   // A removal that a button makes is bound for that button's own card, and Press has none.
   claim every waiting in @pending {
-    if waiting.steps_clear == 0 and move is not none {
+    if waiting.clearance == :clear(0) and move is not none {
       (move == :pull and waiting.style == :straight) or (move == :roll and waiting.style == :rolled)
     }
   }
 
-  @watch_pending(scene)
   @watch_catches(scene)
   @watch_hand(scene, slipped, move, is_tap)
   @count_freed(scene, slipped)
-  @watch_footings(scene)
+  if @attempts.size == 0 and @pending.is_empty() { return }
+  stuck = scene.stuck_burrs()
+  @watch_pending(stuck)
+  @watch_footings(stuck)
   @note_removals(scene, slipped, move)
 }
 
@@ -130,14 +131,14 @@ pub fn Notebook.put_back(edit self, earlier: Notebook) {
 }
 
 // By now these burrs may have been let go, and the hand may have another.
-fn Notebook.watch_pending(edit self, scene: World) {
+fn Notebook.watch_pending(edit self, stuck: [Int]) {
   for waiting in replace(edit @pending, []) {
-    if scene.footing(waiting.burr) is not none { continue }
-    steps_clear = waiting.steps_clear + 1
-    if steps_clear < steps_to_come_off {
-      @pending.push(Pending { ..waiting, steps_clear })
-    } else {
-      @latest[waiting.style] = waiting.removal
+    var clearance = waiting.clearance
+    clearance.observe(waiting.burr, stuck)
+    match clearance {
+      :stuck => {}
+      :clear(_) => @pending.push(Pending { ..waiting, clearance })
+      :off => @latest[waiting.style] = waiting.removal
     }
   }
 }
@@ -241,23 +242,18 @@ fn Notebook.count_freed(edit self, scene: World, slipped: [Strand]) {
 }
 
 // An attempt lasts until its burr has really come off.
-fn Notebook.watch_footings(edit self, scene: World) {
+fn Notebook.watch_footings(edit self, stuck: [Int]) {
   claim every id: Int {
     if was_taken(@attempts, id) { was_taken(old @attempts, id) }
   }
 
-  if @attempts.size == 0 { return }
-  stuck = scene.stuck_burrs()
-  for id, edit attempt in @attempts {
-    attempt.steps_clear = if stuck.has(id) { -1 } else { attempt.steps_clear + 1 }
-  }
-
-  @attempts.retain((_, attempt) => attempt.steps_clear < steps_to_come_off)
+  for id, edit attempt in @attempts { attempt.clearance.observe(id, stuck) }
+  @attempts.retain((_, attempt) => attempt.clearance != :off)
 }
 
 fn Notebook.note_removals(edit self, scene: World, slipped: [Strand], move: Move?) {
   for id, attempt in @attempts {
-    if attempt.steps_clear != 0 or attempt.style is none { continue }
+    if attempt.clearance != :clear(0) or attempt.style is none { continue }
     style = (if move is some(button) { card_of(button) } else { attempt.style }) else continue
     removal = removal_of(scene.catches.clump_of(id).filter_map(member => @attempts.get(member)))
 
@@ -266,7 +262,7 @@ fn Notebook.note_removals(edit self, scene: World, slipped: [Strand], move: Move
     own_loops = attempt.freed.count(caught => caught.hook.burr == id)
     left_the_wool = hold_of(scene, id, slipped).releases > 0
     if own_loops >= 2 or (left_the_wool and removal.hooks >= 2) {
-      @pending.push(Pending { burr: id, style, removal })
+      @pending.push(Pending { burr: id, style, removal, clearance: attempt.clearance })
     }
   }
 }

@@ -5,6 +5,9 @@ import vectors
 pub const world_width = 1400.0
 pub const world_height = 800.0
 
+// This makes a burr about 2 cm across.
+pub const units_per_millimeter = 3.0
+
 // The simulation always takes steps of this length, whatever the screen's frame rate.
 pub const steps_per_second = 480
 pub const step_time = 1.0 / 480.0

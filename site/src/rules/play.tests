@@ -160,7 +160,7 @@ test "the burr that was pressed in draws out 42 mm of wool if it's pulled, and 1
   }
 
   expect drawn.is_near(sitting.scene.loops.sum(fiber => fiber.length()) - before, 1e-6)
-  expect (drawn / notebook.units_per_millimeter).round() == millimeters
+  expect (drawn / plane.units_per_millimeter).round() == millimeters
 }
 
 // Throws, makes a move, or drags a burr wildly about, even off the stage.

@@ -1,8 +1,8 @@
 // One walk home. It counts the world's steps, so the frame rate makes no difference to it.
+import ./clearance { Clearance }
 import ./hedges { Hedge }
 import ./meaning { goes_on, is_clean }
-import ./notebook { steps_to_come_off, units_per_millimeter }
-import ./plane { steps_per_second }
+import ./plane { steps_per_second, units_per_millimeter }
 import ./score { Cost, Count, Score }
 import ./world { World }
 
@@ -12,15 +12,12 @@ const steps_to_settle = 576
 
 pub type Phase = arriving(steps: Int) | walking | over
 
-// A burr that hasn't come off. As in the notes, `steps_clear` is 0 in the step that frees its last
-// hook, so it's -1 while the burr is stuck.
-type Clinger { burr: Int, steps_clear: Int = -1 }
-
 pub type Walk {
   pub readonly hedge: Hedge,
   pub readonly phase: Phase = :arriving(0),
   steps_walked: Int = 0,
-  clingers: List<Clinger> = [],
+  // The burrs that have caught, and haven't come off.
+  clingers: Map<Int, Clearance> = Map(),
   // The wool that's been drawn out, in the world's units.
   pub readonly drawn: F64 = 0.0,
   pub readonly picks: Count = 0,
@@ -66,14 +63,12 @@ pub fn Walk.observe(edit self, scene: World) {
 
 fn Walk.watch_burrs(edit self, scene: World) {
   claim identical(self, Walk { ..old self, clingers: @clingers })
-  claim if @clingers.is_empty() { is_clean(scene.catches.all) }
+  claim if @clingers.size == 0 { is_clean(scene.catches.all) }
 
   stuck = scene.stuck_burrs()
-  for earlier in replace(edit @clingers, stuck.map(burr => Clinger { burr })) {
-    steps_clear = earlier.steps_clear + 1
-    if stuck.has(earlier.burr) or steps_clear >= steps_to_come_off { continue }
-    @clingers.push(Clinger { ..earlier, steps_clear })
-  }
+  for id, edit clearance in @clingers { clearance.observe(id, stuck) }
+  @clingers.retain((_, clearance) => clearance != :off)
+  for id in stuck { @clingers[id] = :stuck }
 }
 
 pub fn Walk.count_pick(edit self) {
