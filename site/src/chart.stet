@@ -1,5 +1,5 @@
 // A trace of the strain on the wool, with a tick underneath wherever hooks let go.
-import ./rules/notebook { Sample, trace_length }
+import ./rules/trace { Sample, trace_length }
 
 const left = 28.0
 const right = 326.0

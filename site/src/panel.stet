@@ -8,7 +8,7 @@ pub view Panel() {
   <aside aria-label="Field notes">
     <Magnifier/>
     <Tally/>
-    <StrainChart trace={game.sitting.notes.trace}/>
+    <StrainChart trace={game.sitting.notes.trace.samples}/>
     <Removals/>
   </aside>
 }

@@ -3,16 +3,11 @@ import ./burr { Burr }
 import ./catches { Catch }
 import ./clearance { Clearance }
 import ./gesture { Move }
-import ./plane { distance, units_per_millimeter }
+import ./hold { hold_in_hand, releases_by }
+import ./plane { distance }
 import ./strands { Strand }
+import ./trace { Trace }
 import ./world { World }
-
-// This gives a burr about the grip of a real one.
-const load_per_newton = 25_000.0
-
-// The trace has the last four seconds of work, at 30 samples a second.
-pub const trace_length = 120
-const steps_per_sample = 16
 
 // A burr that has turned this far in its last stroke, in radians, was rolled off.
 const rolling_turn = 0.6
@@ -26,12 +21,6 @@ pub table Style | title: Str {
 }
 
 pub data Removal { newtons: F64 = 0.0, millimeters: F64 = 0.0, hooks: Int = 0 }
-
-// The greatest strain on the wool in a short time, and how many hooks let go in it.
-pub data Sample { newtons: F64 = 0.0, releases: Int = 0 }
-
-// How the clump that's in the hand is holding on to the wool.
-type Hold { releases: Int, loops: Int = 0, newtons: F64 = 0.0, millimeters: F64 = 0.0 }
 
 // `first` is how the burr in the hand lay when it was taken, or when its clump last caught a loop.
 type Stroke { burr: Int, first: Burr }
@@ -51,13 +40,12 @@ type Pending { burr: Int, style: Style, removal: Removal, clearance: Clearance }
   claim @clearance is :clear(steps) and 0 <= steps < 72
 
 pub type Notebook {
-  pub readonly trace: List<Sample> = [],
+  pub readonly trace: Trace = Trace(),
   pub readonly latest: Map<Style, Removal> = Map(),
   stroke: Stroke? = none,
   // A burr has one from its clump's first stroke, so what it sheds as it lands isn't counted.
   attempts: Map<Int, Attempt> = Map(),
   pending: List<Pending> = [],
-  steps_traced: Int = 0,
 }
 
 pub fn Notebook.new() -> Notebook { Notebook {} }
@@ -164,17 +152,16 @@ fn Notebook.watch_hand(edit self, scene: World, slipped: [Strand], move: Move?, 
   }
 
   earlier = @stroke.take()
-  id = scene.hand?.burr else return
-  hold = hold_of(scene, id, slipped)
-  if hold.loops == 0 and hold.releases == 0 { return }
+  hold = hold_in_hand(scene, slipped) else return
+  id = hold.burr
   first = if earlier is some(stroke) and stroke.burr == id { stroke.first } else { scene.burrs[id] }
   @stroke = Stroke { burr: id, first }
-  @extend_trace(hold)
+  @trace.extend(hold)
   if is_tap { return }
 
   // In a clump, a button's burr may turn any way, so only a pointer's is judged by how it moved.
   style = if move is some(button) { card_of(button) } else { style_of(first, scene.burrs[id]) }
-  for member in scene.catches.clump_of(id) {
+  for member in hold.clump {
     if move == :press {
       _ = @attempts.swap_remove(member)
       continue
@@ -191,40 +178,6 @@ table card_of(button: Move) -> Style? {
   :press => none
   :pull  => :straight
   :roll  => :rolled
-}
-
-fn hold_of(scene: World, id: Int, slipped: [Strand]) -> Hold {
-  clump = scene.catches.clump_of(id)
-  releases = slipped.count(it => it.caught.is_in_wool() and clump.has(it.caught.hook.burr))
-  var hold = Hold { releases }
-  for strand in scene.strands() {
-    :wool(index) = strand.caught.anchor else continue
-    if not clump.has(strand.caught.hook.burr) { continue }
-    hold.loops += 1
-    hold.newtons += strand.load / load_per_newton
-    lift = scene.sleeve.lift(scene.loops[index].spot)
-    hold.millimeters = max(hold.millimeters, lift / units_per_millimeter)
-  }
-
-  hold
-}
-
-fn Notebook.extend_trace(edit self, hold: Hold) {
-  if @steps_traced % steps_per_sample == 0 { @add_sample() }
-  @steps_traced += 1
-  edit sample = @trace[@trace.size - 1]
-  sample.newtons = max(sample.newtons, hold.newtons)
-  sample.releases += hold.releases
-
-  // A flat stretch of the trace sets this removal apart from the next.
-  if hold.loops == 0 {
-    for _ in 0..4 { @add_sample() }
-  }
-}
-
-fn Notebook.add_sample(edit self) {
-  @trace.push(Sample {})
-  if @trace.size > trace_length { _ = @trace.remove(0) }
 }
 
 // A hook counts whether or not its clump is in the hand.
@@ -255,12 +208,13 @@ fn Notebook.note_removals(edit self, scene: World, slipped: [Strand], move: Move
   for id, attempt in @attempts {
     if attempt.clearance != :clear(0) or attempt.style is none { continue }
     style = (if move is some(button) { card_of(button) } else { attempt.style }) else continue
-    removal = removal_of(scene.catches.clump_of(id).filter_map(member => @attempts.get(member)))
+    clump = scene.catches.clump_of(id)
+    removal = removal_of(clump.filter_map(member => @attempts.get(member)))
 
     // One that only brushed the nap on its way past isn't worth a note, and nor is one that only
     // hung from others, unless its clump came out of the wool with it.
     own_loops = attempt.freed.count(caught => caught.hook.burr == id)
-    left_the_wool = hold_of(scene, id, slipped).releases > 0
+    left_the_wool = releases_by(clump, slipped) > 0
     if own_loops >= 2 or (left_the_wool and removal.hooks >= 2) {
       @pending.push(Pending { burr: id, style, removal, clearance: attempt.clearance })
     }

@@ -16,7 +16,7 @@ test "a removal is noted under its own style, with its peak strain, its lift and
   (move, style) = each((Move.pull, Style.straight), (Move.roll, Style.rolled))
   var sitting = pressed(each(0..4))
   hooks = sitting.tally().catches
-  releases_before = sitting.notes.trace.sum(sample => sample.releases)
+  releases_before = sitting.notes.trace.samples.sum(sample => sample.releases)
   var peak_load = 0.0, peak_lift = 0.0
   sitting.perform(move)
   while sitting.tally().catches > 0 {
@@ -30,8 +30,8 @@ test "a removal is noted under its own style, with its peak strain, its lift and
   removal = sitting.notes.latest[style]
   expect removal.hooks == hooks
   expect removal.newtons.is_near(peak_load / 25_000.0, 1e-9)
-  expect sitting.notes.trace.sum(sample => sample.releases) == releases_before + hooks
-  expect sitting.notes.trace.any(sample => sample.newtons == removal.newtons)
+  expect sitting.notes.trace.samples.sum(sample => sample.releases) == releases_before + hooks
+  expect sitting.notes.trace.samples.any(sample => sample.newtons == removal.newtons)
   match style {
     :straight => expect removal.millimeters.is_near(peak_lift / 3.0, 1.0)
     :rolled => expect removal.millimeters < 4.0
@@ -196,12 +196,12 @@ fn make_with(edit sitting: Play, id: Int, move: Move, seconds: F64) {
 
 test "the trace keeps to its length, and stands still when nothing is held" {
   var sitting = pressed(1)
-  before = copy sitting.notes.trace
+  before = copy sitting.notes.trace.samples
   sitting.advance(1.0)
-  expect sitting.notes.trace == before
+  expect sitting.notes.trace.samples == before
   sitting.pointer_down(1, sitting.scene.burrs[3].position, 40.0)
   sitting.advance(5.0)
-  expect sitting.notes.trace.size == 120
+  expect sitting.notes.trace.samples.size == 120
 }
 
 // Takes hold of the burr and drags it this far, again and again, until it's off the sleeve. Each
