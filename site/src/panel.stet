@@ -1,7 +1,7 @@
 // The page of a field notebook that lies beside the stage.
 import ./chart { StrainChart }
 import ./game
-import ./rules/notebook { Style }
+import ./rules/stroke { Style }
 import ./stage { Magnifier }
 
 pub view Panel() {

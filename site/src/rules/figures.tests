@@ -3,9 +3,10 @@ import random { Rng }
 import ./catches { Catches }
 import ./gesture { Move }
 import ./helpers { after_throws, at_the_start }
-import ./notebook { Removal, Style }
+import ./notebook { Removal }
 import ./plane { step_time, vec }
 import ./play { Play }
+import ./stroke { Style }
 
 const finger = 1
 

@@ -1,37 +1,22 @@
 // Measurements of what it takes to get a burr off. They only watch the world, and never change it.
-import ./burr { Burr }
 import ./catches { Catch }
 import ./clearance { Clearance }
-import ./gesture { Move }
+import ./control { Control }
 import ./hold { hold_in_hand, releases_by }
-import ./plane { distance }
 import ./strands { Strand }
+import ./stroke { Stroke, Style }
 import ./trace { Trace }
 import ./world { World }
 
-// A burr that has turned this far in its last stroke, in radians, was rolled off.
-const rolling_turn = 0.6
-
-// So was one that has turned less, but by a radian for each time that it has moved this far.
-const travel_per_radian = 50.0
-
-pub table Style | title: Str {
-  straight      | "Straight pull"
-  rolled        | "Rolling peel"
-}
-
 pub data Removal { newtons: F64 = 0.0, millimeters: F64 = 0.0, hooks: Int = 0 }
-
-// `first` is how the burr in the hand lay when it was taken, or when its clump last caught a loop.
-type Stroke { burr: Int, first: Burr }
 
 // The work on a burr and its clump since the count last began afresh, in any number of strokes.
 type Attempt {
   freed: Set<Catch> = Set(),
   newtons: F64 = 0.0,
   millimeters: F64 = 0.0,
-  // The way that the clump's latest stroke went. It's none until this burr itself has been taken.
-  style: Style? = none,
+  // The clump's latest stroke. It's none until this burr itself has been taken.
+  stroke: Stroke? = none,
   clearance: Clearance = :stuck,
 }
 
@@ -50,9 +35,8 @@ pub type Notebook {
 
 pub fn Notebook.new() -> Notebook { Notebook {} }
 
-// Call this after each step of the world, with the strands that slipped in it. `move` is the
-// button's move that has the hand, and is none for a pointer, which may only be tapping.
-pub fn Notebook.observe(edit self, scene: World, slipped: [Strand], move: Move?, is_tap: Bool) {
+// Call this after each step of the world, with the strands that slipped in it.
+pub fn Notebook.observe(edit self, scene: World, slipped: [Strand], control: Control) {
   // A card changes only to a removal whose burr has now been clear for 72 steps.
   claim every style: Style {
     identical(@latest.get(style), old @latest.get(style)) or any waiting in old @pending {
@@ -82,23 +66,24 @@ pub fn Notebook.observe(edit self, scene: World, slipped: [Strand], move: Move?,
 
   // A removal that a button makes is bound for that button's own card, and Press has none.
   claim every waiting in @pending {
-    if waiting.clearance == :clear(0) and move is not none {
-      (move == :pull and waiting.style == :straight) or (move == :roll and waiting.style == :rolled)
+    if waiting.clearance == :clear(0) and control is :performing(motion) {
+      (motion.move == :pull and waiting.style == :straight)
+        or (motion.move == :roll and waiting.style == :rolled)
     }
   }
 
   @watch_catches(scene)
-  @watch_hand(scene, slipped, move, is_tap)
+  @watch_hand(scene, slipped, control)
   @count_freed(scene, slipped)
   if @attempts.size == 0 and @pending.is_empty() { return }
   stuck = scene.stuck_burrs()
   @watch_pending(stuck)
   @watch_footings(stuck)
-  @note_removals(scene, slipped, move)
+  @note_removals(scene, slipped, control)
 }
 
 spec fn was_taken(attempts: Map<Int, Attempt>, id: Int) -> Bool {
-  attempts.get(id) is some(attempt) and attempt.style is not none
+  attempts.get(id) is some(attempt) and attempt.stroke is not none
 }
 
 // Call this when the world is put back to where it was when the notes were `earlier`. The chart and
@@ -146,7 +131,7 @@ fn Notebook.watch_catches(edit self, scene: World) {
   }
 }
 
-fn Notebook.watch_hand(edit self, scene: World, slipped: [Strand], move: Move?, is_tap: Bool) {
+fn Notebook.watch_hand(edit self, scene: World, slipped: [Strand], control: Control) {
   claim every other: Int {
     if was_taken(@attempts, other) { was_taken(old @attempts, other) or scene.hand?.burr == other }
   }
@@ -154,15 +139,13 @@ fn Notebook.watch_hand(edit self, scene: World, slipped: [Strand], move: Move?, 
   earlier = @stroke.take()
   hold = hold_in_hand(scene, slipped) else return
   id = hold.burr
-  first = if earlier is some(stroke) and stroke.burr == id { stroke.first } else { scene.burrs[id] }
-  @stroke = Stroke { burr: id, first }
+  first = if earlier is some(begun) and begun.burr == id { begun.first } else { scene.burrs[id] }
+  stroke = Stroke { burr: id, first, last: scene.burrs[id], button: control.button() }
+  @stroke = stroke
   @trace.extend(hold)
-  if is_tap { return }
-
-  // In a clump, a button's burr may turn any way, so only a pointer's is judged by how it moved.
-  style = if move is some(button) { card_of(button) } else { style_of(first, scene.burrs[id]) }
+  if control.is_tap() { return }
   for member in hold.clump {
-    if move == :press {
+    if control.button() == :press {
       _ = @attempts.swap_remove(member)
       continue
     }
@@ -170,14 +153,8 @@ fn Notebook.watch_hand(edit self, scene: World, slipped: [Strand], move: Move?, 
     edit attempt = @attempts.get_or_insert(member, Attempt {})
     attempt.newtons = max(attempt.newtons, hold.newtons)
     attempt.millimeters = max(attempt.millimeters, hold.millimeters)
-    if member == id or attempt.style is not none { attempt.style = style }
+    if member == id or attempt.stroke is not none { attempt.stroke = stroke }
   }
-}
-
-table card_of(button: Move) -> Style? {
-  :press => none
-  :pull  => :straight
-  :roll  => :rolled
 }
 
 // A hook counts whether or not its clump is in the hand.
@@ -204,10 +181,10 @@ fn Notebook.watch_footings(edit self, stuck: [Int]) {
   @attempts.retain((_, attempt) => attempt.clearance != :off)
 }
 
-fn Notebook.note_removals(edit self, scene: World, slipped: [Strand], move: Move?) {
+fn Notebook.note_removals(edit self, scene: World, slipped: [Strand], control: Control) {
   for id, attempt in @attempts {
-    if attempt.clearance != :clear(0) or attempt.style is none { continue }
-    style = (if move is some(button) { card_of(button) } else { attempt.style }) else continue
+    if attempt.clearance != :clear(0) { continue }
+    style = attempt.stroke?.card(control) else continue
     clump = scene.catches.clump_of(id)
     removal = removal_of(clump.filter_map(member => @attempts.get(member)))
 
@@ -231,9 +208,4 @@ fn removal_of(attempts: [Attempt]) -> Removal {
   }
 
   Removal { ..removal, hooks: freed.size }
-}
-
-fn style_of(first: Burr, last: Burr) -> Style {
-  least_turn = min(distance(first.position, last.position) / travel_per_radian, rolling_turn)
-  if (last.angle - first.angle).abs() > least_turn { :rolled } else { :straight }
 }

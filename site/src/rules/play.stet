@@ -1,7 +1,9 @@
 // A sitting with the sleeve: the world, and what the player is doing to it.
 import random { Rng }
 import ./burr
+import ./checkpoint { Checkpoint }
 import ./cloth { wrist_x }
+import ./control { Control, Drag }
 import ./gesture { Gesture, Move }
 import ./grip
 import ./hedges { Hedge }
@@ -20,24 +22,6 @@ const tap_share = 0.4
 
 // A browser gives no pointer this id.
 const keyboard = -2
-
-// How things stood when a move began. `burr` is the one that it took.
-type Checkpoint { burr: Int, scene: World, notes: Notebook, walk: Walk? }
-  claim @scene.hand is none
-
-// It's a tap until the pointer strays. A tap on a burr that was still on its stalk throws it.
-type Drag {
-  pointer: Int,
-  start: Vec,
-  tap_radius: F64,
-  was_on_stalk: Bool,
-  // If the burr was on the sleeve, this becomes the last move once the pointer strays.
-  checkpoint: Checkpoint?,
-  is_tap: Bool = true,
-}
-
-// Only one thing has the hand at a time.
-type Control = idle | dragging(Drag) | performing(Gesture)
 
 // A hook that let go `delay` seconds into the latest advance. Its force is from 0 to 1.
 pub data Snap { delay: F64, force: F64 }
@@ -127,8 +111,10 @@ pub fn Play.next_lesson(self) -> Lesson? {
 // Returns the strands that slipped.
 fn Play.step(edit self) -> List<Strand> {
   // The notes are told which button has the hand.
-  claim before Notebook.observe(_, scene, _, told, _) {
-    if old @control is :performing(begun) and scene.hand is not none { told == begun.move }
+  claim before Notebook.observe(_, scene, _, told) {
+    if old @control is :performing(begun) and scene.hand is not none {
+      told is :performing(motion) and motion.move == begun.move
+    }
   }
 
   claim goes_on(old @walk, @walk)
@@ -137,9 +123,7 @@ fn Play.step(edit self) -> List<Strand> {
   if @walk?.due_throw() is some((id, x)) { @scene.throw(id, on_the_arm(x)) }
   @steer_gesture()
   slipped = @scene.step()
-  move: Move? = if @control is :performing(motion) { motion.move } else { none }
-  is_tap = @control is :dragging(drag) and drag.is_tap
-  @notes.observe(@scene, slipped, move, is_tap)
+  @notes.observe(@scene, slipped, @control)
   for strand in slipped { @lead_lens_to_fuzz(strand) }
   @follow_walk()
   slipped
@@ -395,7 +379,7 @@ fn Play.way_to_roll(self, start: Vec) -> F64 {
 fn Play.checkpoint(self) -> Checkpoint {
   proved require @scene.hand is none
 
-  Checkpoint { burr: @chosen, scene: @scene, notes: @notes, walk: @walk }
+  Checkpoint(@chosen, @scene, @notes, @walk)
 }
 
 pub fn Play.can_put_back(self) -> Bool { @is_open() and @last_move is not none }

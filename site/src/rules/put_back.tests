@@ -2,10 +2,10 @@
 import random { Rng }
 import ./gesture { Move }
 import ./helpers { after_throws, at_the_start }
-import ./notebook { Style }
 import ./plane { Vec, distance, step_time, vec }
 import ./play { Play }
 import ./stalks
+import ./stroke { Style }
 import ./world { World }
 
 const finger = 1
