@@ -12,7 +12,7 @@ pub type Checkpoint {
 }
   claim @scene.hand is none
 
-pub fn Checkpoint.new(burr: Int, scene: World, notes: Notebook, walk: Walk?) -> Checkpoint {
+internal fn Checkpoint.new(burr: Int, scene: World, notes: Notebook, walk: Walk?) -> Checkpoint {
   proved require scene.hand is none
 
   Checkpoint { burr, scene, notes, walk }

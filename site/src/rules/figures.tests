@@ -1,9 +1,9 @@
 // The figures on the cards, checked against a ledger that's kept from outside the notebook.
 import random { Rng }
+import ./attempts { Removal }
 import ./catches { Catches }
 import ./gesture { Move }
 import ./helpers { after_throws, at_the_start }
-import ./notebook { Removal }
 import ./plane { step_time, vec }
 import ./play { Play }
 import ./stroke { Style }
