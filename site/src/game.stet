@@ -92,6 +92,6 @@ pub fn pointer_cancel(event: PointerEvent) { @sitting.pointer_cancel(event.id) }
 task let_go_on_blur {
   loop {
     await Window.wait_for(["blur"])
-    @sitting.cancel_pointers()
+    @sitting.lose_focus()
   }
 }

@@ -17,7 +17,7 @@ pub fn paint_lens_ring(pen: Pen, glass: Lens) {
 
 // The ring is wide enough to leave every bead in view. A burr that has grown again has none.
 pub fn paint_chosen_ring(pen: Pen, camera: Camera, scene: World, chosen: Int) {
-  if not scene.is_picked(chosen) { return }
+  if not scene.is_off_stalk(chosen) { return }
   center = scene.burrs[chosen].position
   width = max(3.5, 2.5 / camera.scale)
   pen.begin_path()

@@ -58,7 +58,7 @@ fn Ledger.take_turn(edit self, edit sitting: Play, edit rng: Rng) {
       move = Move.all[rng.below(3)]
       sitting.perform(move)
       @run(edit sitting, if move == :press { :pressing } else { :working }, 100 + rng.below(600))
-      sitting.interrupt()
+      sitting.empty_hand()
     }
     else => {
       across = rng.choice([-1.0, 0.0, 1.0]) else panic("there are three ways")

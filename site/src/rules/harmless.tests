@@ -65,7 +65,7 @@ fn look_about(edit sitting: Play, edit rng: Rng) {
     1 => sitting.pointer_move(pointer, place)
     2 => sitting.pointer_up(pointer)
     3 => sitting.pointer_cancel(pointer)
-    4 => sitting.cancel_pointers()
+    4 => sitting.lose_focus()
     5 => sitting.move_lens(place - sitting.lens.place())
     else => if is_clear_of_burrs(sitting, sitting.lens.place(), 150.0) { sitting.tap_under_lens() }
   }
@@ -74,7 +74,7 @@ fn look_about(edit sitting: Play, edit rng: Rng) {
 fn is_clear_of_burrs(sitting: Play, place: Vec, radius: F64) -> Bool {
   sitting.scene.ids().all(id => {
     distance(sitting.scene.burrs[id].position, place) > radius
-      or (sitting.walk is not none and not sitting.scene.is_picked(id))
+      or (sitting.walk is not none and not sitting.scene.is_off_stalk(id))
   })
 }
 
@@ -105,7 +105,7 @@ test "a finger goes on moving the lens after the move has ended, until the tab i
   sitting.advance(3.0)
   sitting.pointer_move(finger, vec(200.0, 100.0))
   expect sitting.tally().stuck == 2 and sitting.lens.place() == vec(200.0, 100.0)
-  sitting.cancel_pointers()
+  sitting.lose_focus()
   sitting.pointer_move(finger, vec(100.0, 100.0))
   expect sitting.lens.place() == vec(200.0, 100.0)
 }

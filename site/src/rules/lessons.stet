@@ -11,10 +11,10 @@ pub table Lesson | title: Str              | hint: Str {
   clump          | "Make a clump."         | "Burrs hook each other as well. Get three to hang together."
 }
 
-// `thrown` is the burr that the player last took from the hedge.
-pub fn Lesson.is_met(self, scene: World, notes: Notebook, thrown: Int?) -> Bool {
+// `last_off_stalk` is the burr that the player last took from the hedge.
+pub fn Lesson.is_met(self, scene: World, notes: Notebook, last_off_stalk: Int?) -> Bool {
   match self {
-    :throw => thrown is some(id) and scene.footing(id) is not none
+    :throw => last_off_stalk is some(id) and scene.footing(id) is not none
     :press => is_pressed_in(scene)
     :pull => notes.latest.has(:straight)
     :roll => notes.latest.has(:rolled)

@@ -124,7 +124,7 @@ pub spec fn goes_on(before: Walk?, after: Walk?) -> Bool {
     and (earlier.phase != :over or identical(later, earlier))
 }
 
-pub spec fn none_picked(before: [Stalk], after: [Stalk]) -> Bool {
+pub spec fn none_left_its_stalk(before: [Stalk], after: [Stalk]) -> Bool {
   every id in 0..after.size { is_bare(before, id) or not is_bare(after, id) }
 }
 

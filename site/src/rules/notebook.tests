@@ -112,7 +112,7 @@ test "a removal is noted after 0.15 seconds, whatever the hand does meanwhile" {
   run_until_clear(edit sitting)
   match each(Meanwhile.all) {
     :hold_on => {}
-    :let_go => sitting.interrupt()
+    :let_go => sitting.empty_hand()
     :throw => sitting.throw_next()
     :press => sitting.perform(:press)
     :roll => sitting.perform(:roll)
@@ -130,7 +130,7 @@ test "a note stays when its burr lands on the sleeve again" {
   var sitting = pressed(1)
   sitting.perform(:pull)
   run_until_clear(edit sitting)
-  sitting.interrupt()
+  sitting.empty_hand()
   sitting.advance(3.0)
   expect sitting.scene.footing(3) == :top
   expect sitting.notes.latest[:straight].hooks == 19
@@ -140,7 +140,7 @@ test "a pull that's given up isn't noted" {
   var sitting = pressed(1)
   sitting.perform(:pull)
   sitting.advance(0.8)
-  sitting.interrupt()
+  sitting.empty_hand()
   sitting.advance(2.0)
   expect sitting.notes.latest.size == 0
 }
@@ -149,7 +149,7 @@ test "a burr whose last hook slips once it has been let go is noted, by its last
   var sitting = pressed(1)
   sitting.perform(:pull)
   while sitting.held_strands().any(strand => strand.holds()) { sitting.advance(step_time) }
-  sitting.interrupt()
+  sitting.empty_hand()
   if each(false, true) {
     sitting.pointer_down(1, sitting.scene.burrs[3].position, 40.0)
   }
@@ -163,7 +163,7 @@ test "a button that finishes another's work fills only its own card, with the fi
   var sitting = pressed(1)
   sitting.perform(:roll)
   sitting.advance(0.7)
-  sitting.interrupt()
+  sitting.empty_hand()
   sitting.advance(1.0)
   expect 0 < sitting.tally().catches < 19
   sitting.perform(:pull)
@@ -191,7 +191,7 @@ fn make_with(edit sitting: Play, id: Int, move: Move, seconds: F64) {
   sitting.pointer_up(1)
   sitting.perform(move)
   sitting.advance(seconds)
-  sitting.interrupt()
+  sitting.empty_hand()
 }
 
 test "the trace keeps to its length, and stands still when nothing is held" {

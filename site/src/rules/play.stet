@@ -9,7 +9,7 @@ import ./grip
 import ./hedges { Hedge }
 import ./lens { Lens }
 import ./lessons { Lesson }
-import ./meaning { catches_of, goes_on, holds_wool, is_as_it_was, is_clean, none_picked }
+import ./meaning { catches_of, goes_on, holds_wool, is_as_it_was, is_clean, none_left_its_stalk }
 import ./notebook { Notebook }
 import ./plane { Vec, distance, step_time, vec }
 import ./strands { Strand }
@@ -36,7 +36,8 @@ pub type Play {
   pub readonly snaps: List<Snap> = [],
   // This is none in free play.
   pub readonly walk: Walk? = none,
-  last_picked: Int? = none,
+  // The burr that the player last took from the hedge.
+  last_off_stalk: Int? = none,
   // This is none if there's nothing to put back.
   last_move: Checkpoint? = none,
   control: Control = :idle,
@@ -99,7 +100,7 @@ pub fn Play.advance(edit self, seconds: F64) {
 
 fn Play.mark_lessons(edit self) {
   for lesson in Lesson.all {
-    if @learned.has(lesson) or not lesson.is_met(@scene, @notes, @last_picked) { continue }
+    if @learned.has(lesson) or not lesson.is_met(@scene, @notes, @last_off_stalk) { continue }
     @learned.add(lesson)
   }
 }
@@ -137,10 +138,7 @@ fn Play.follow_walk(edit self) {
   }
 
   if edit @walk is some(trip) { trip.observe(@scene) }
-  if @walk?.phase == :over and @scene.hand is not none {
-    @control = :idle
-    @scene.let_go()
-  }
+  if @walk?.phase == :over and @scene.hand is not none { @empty_hand() }
 }
 
 // A burr may hold the wool only through its clump, so the whole clump's fuzz counts as its own.
@@ -155,7 +153,7 @@ fn Play.steer_gesture(edit self) {
   if edit @control is :performing(motion) {
     motion.step(@scene.footing(@chosen) is not none)
     @scene.drag(motion.target)
-    if motion.is_over() { @interrupt() }
+    if motion.is_over() { @empty_hand() }
   }
 }
 
@@ -183,7 +181,7 @@ pub fn Play.tally(self) -> Tally {
 // `radius` is how far from a burr's center the pointer may be and still take it.
 pub fn Play.pointer_down(edit self, pointer: Int, point: Vec, radius: F64) {
   claim identical(@walk, old @walk)
-  claim if @walk is not none { none_picked(old @scene.stalks, @scene.stalks) }
+  claim if @walk is not none { none_left_its_stalk(old @scene.stalks, @scene.stalks) }
 
   // It isn't a move yet, but a drag of a burr on the sleeve remembers how things stood.
   claim @last_move is none or identical(@last_move, old @last_move)
@@ -198,15 +196,15 @@ pub fn Play.pointer_down(edit self, pointer: Int, point: Vec, radius: F64) {
 
   if @control is :dragging(drag) and drag.pointer != pointer { return }
   id = @burr_to_take(point, radius) else {
-    @cancel_pointers()
+    @lose_focus()
     @looking = pointer
     @lens.move_to(point)
     return
   }
 
-  @interrupt()
+  @empty_hand()
   @choose(id)
-  was_on_stalk = not @scene.is_picked(id)
+  was_on_stalk = not @scene.is_off_stalk(id)
   checkpoint: Checkpoint? = if @scene.footing(id) is none { none } else { @checkpoint() }
   tap_radius = tap_share * radius
   @control = :dragging(Drag { pointer, start: point, tap_radius, was_on_stalk, checkpoint })
@@ -215,14 +213,14 @@ pub fn Play.pointer_down(edit self, pointer: Int, point: Vec, radius: F64) {
 
 fn Play.burr_to_take(self, point: Vec, radius: F64) -> Int? {
   id = try @scene.burr_near(point, radius)
-  if @is_open() and (@walk is none or @scene.is_picked(id)) { id } else { none }
+  if @is_open() and (@walk is none or @scene.is_off_stalk(id)) { id } else { none }
 }
 
 fn Play.choose(edit self, id: Int) {
   proved require @scene.hand is none
 
-  if not @scene.is_picked(id) {
-    @last_picked = id
+  if not @scene.is_off_stalk(id) {
+    @last_off_stalk = id
     @last_move = none
   }
 
@@ -271,7 +269,7 @@ pub fn Play.pointer_up(edit self, pointer: Int) {
 
   if @control is :dragging(drag) and drag.pointer == pointer and drag.is_tap and drag.was_on_stalk {
     target = on_the_arm(drag.start.x)
-    @interrupt()
+    @empty_hand()
     @scene.throw(@chosen, target)
   } else {
     @pointer_cancel(pointer)
@@ -284,16 +282,16 @@ pub fn Play.pointer_cancel(edit self, pointer: Int) {
   claim is_undisturbed(old self, self)
 
   if @looking == pointer { @looking = none }
-  if @control is :dragging(drag) and drag.pointer == pointer { @interrupt() }
+  if @control is :dragging(drag) and drag.pointer == pointer { @empty_hand() }
 }
 
-// Ends whatever any pointer was doing.
-pub fn Play.cancel_pointers(edit self) {
+// The window has lost the focus, which ends whatever any pointer was doing, but no button's move.
+pub fn Play.lose_focus(edit self) {
   claim if old @control is :dragging(_) { @scene.hand is none }
   claim is_undisturbed(old self, self)
 
   @looking = none
-  if @control is :dragging(_) { @interrupt() }
+  if @control is :dragging(_) { @empty_hand() }
 }
 
 pub fn Play.move_lens(edit self, step: Vec) {
@@ -309,7 +307,7 @@ pub fn Play.tap_under_lens(edit self) {
 }
 
 pub fn Play.can_throw(self) -> Bool {
-  @walk is none and @scene.ids().any(id => not @scene.is_picked(id))
+  @walk is none and @scene.ids().any(id => not @scene.is_off_stalk(id))
 }
 
 // Throws any burr from the hedge at the part of the sleeve that every screen shows.
@@ -317,8 +315,8 @@ pub fn Play.throw_next(edit self) {
   claim if old @walk is not none { identical(self, old self) }
 
   if @control is :dragging(_) or @walk is not none { return }
-  id = @rng.choice(@scene.ids().filter(id => not @scene.is_picked(id))) else return
-  @interrupt()
+  id = @rng.choice(@scene.ids().filter(id => not @scene.is_off_stalk(id))) else return
+  @empty_hand()
   @choose(id)
   @scene.throw(id, on_the_arm(630.0 + 320.0 * @rng.float()))
 }
@@ -354,7 +352,7 @@ pub fn Play.perform(edit self, move: Move) {
   id = if move == :press { @nearest_in_wool(wanted) } else { wanted }
   side = @scene.footing(id) else panic("a stuck burr has a footing")
   start = @scene.burrs[id].position
-  @interrupt()
+  @empty_hand()
   @choose(id)
   @last_move = @checkpoint()
   @control = :performing(Gesture(move, start, side, @way_to_roll(start)))
@@ -438,7 +436,7 @@ pub proof fn a_move_starts_again_as_it_did(before: Play, move: Move, later: Play
 }
 
 // Ends whatever the hand is doing, and leaves the burr where it is.
-pub fn Play.interrupt(edit self) {
+pub fn Play.empty_hand(edit self) {
   claim @scene.hand is none
 
   @control = :idle

@@ -63,7 +63,7 @@ test "a tap throws any burr in the hedge onto the sleeve" {
 test "a burr that's dropped, or whose drag is interrupted, falls and isn't thrown" {
   var play = settled()
   take_from_stalk(edit play, 0)
-  if each(true, false) { play.interrupt() } else { play.pointer_move(mouse, vec(740.0, 634.0)) }
+  if each(true, false) { play.empty_hand() } else { play.pointer_move(mouse, vec(740.0, 634.0)) }
   play.advance(0.5)
   play.pointer_up(mouse)
   play.advance(0.2)
@@ -94,7 +94,7 @@ test "a second finger can't take, move or drop what the first is holding" {
   play.pointer_move(stray_finger, vec(100.0, 100.0))
   play.pointer_up(stray_finger)
   play.advance(0.5)
-  expect play.scene.hand?.burr == 0 and not play.scene.is_picked(1)
+  expect play.scene.hand?.burr == 0 and not play.scene.is_off_stalk(1)
   expect distance(play.scene.burrs[0].position, stalks.places[0]) < 1.0
 }
 
@@ -191,7 +191,7 @@ test "after rough play everything comes to rest, and no burr is in the arm or in
 
   scene = sitting.scene
   expect greatest_lift(scene.sleeve) < 40.0
-  for id in scene.ids().filter(it => scene.is_picked(it)) {
+  for id in scene.ids().filter(it => scene.is_off_stalk(it)) {
     expect scene.footing(id) is not none
     expect scene.burrs[id].velocity.length() < 20.0
     expect (scene.sleeve.bearing(scene.burrs[id].position)?.height else 99.0) > 10.0

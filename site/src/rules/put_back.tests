@@ -54,7 +54,7 @@ test "a pull is put back, though its burr has grown again, and a peel is tried i
   var sitting = pressed()
   before = copy sitting.scene
   make(edit sitting, :pull, 6.0)
-  expect notes(sitting) == (0, 2, 22) and not sitting.scene.is_picked(3)
+  expect notes(sitting) == (0, 2, 22) and not sitting.scene.is_off_stalk(3)
 
   pulled = copy sitting
   sitting.put_back()
@@ -159,7 +159,7 @@ test "a drag that has ended goes back too, and its burr is chosen" {
   sitting.pointer_up(finger)
   sitting.advance(3.0)
   tap(edit sitting, copy sitting.scene.burrs[12].position)
-  expect not sitting.scene.is_picked(6) and sitting.chosen == 12
+  expect not sitting.scene.is_off_stalk(6) and sitting.chosen == 12
   sitting.put_back()
   expect is_alike(sitting.scene, before) and sitting.chosen == 6
 }
@@ -188,13 +188,13 @@ test "catching a burr in the air isn't a move, so the pull that freed it goes ba
   expect is_alike(sitting.scene, before)
 }
 
-type Picking = throw | tap | hold | carry | enter
+type Taking = throw | tap | hold | carry | enter
 
 test "there's nothing to put back at first, or once a burr has been thrown or taken from its stalk" {
   expect not Play(1).can_put_back()
   var sitting = pressed()
   expect sitting.can_put_back()
-  match each(Picking.all) {
+  match each(Taking.all) {
     :throw => sitting.throw_next()
     :tap => tap(edit sitting, stalks.places[0])
     :hold => sitting.pointer_down(finger, stalks.places[0], 40.0)
@@ -259,7 +259,7 @@ test "an earlier removal that was still waiting for its note gets it, 0.15 secon
 test "an earlier removal that has had its note isn't noted again, over a later one" {
   var sitting = pressed()
   pull_clear(edit sitting)
-  sitting.interrupt()
+  sitting.empty_hand()
   make(edit sitting, :pull, 4.0)
   shown = card(sitting, :straight)
   sitting.put_back()
@@ -319,7 +319,7 @@ fn Model.act(edit self, edit sitting: Play, edit rng: Rng) {
     }
   }
 
-  if before.ids().any(id => sitting.scene.is_picked(id) and not before.is_picked(id)) {
+  if before.ids().any(id => sitting.scene.is_off_stalk(id) and not before.is_off_stalk(id)) {
     @last = none
   }
 }
@@ -336,7 +336,7 @@ fn Model.put_back(edit self, edit sitting: Play) {
   }
 
   expect is_alike(sitting.scene, scene) and sitting.chosen == id
-  expect scene.ids().all(other => scene.is_picked(other) or not before.scene.is_picked(other))
+  expect scene.ids().all(other => scene.is_off_stalk(other) or not before.scene.is_off_stalk(other))
   @touched = none
   @returns += 1
 }

@@ -39,7 +39,7 @@ test "a clump that's carried off and dropped falls together, and leaves no catch
   expect scene.burrs[second].velocity.y.is_near(850.0 * 0.2, 25.0)
   run(edit scene, 2s)
   expect scene.catches.all.is_empty()
-  expect not scene.is_picked(from_below) and not scene.is_picked(second)
+  expect not scene.is_off_stalk(from_below) and not scene.is_off_stalk(second)
 }
 
 test "the burrs of a falling clump tug at each other, but together feel only their weight" {

@@ -57,7 +57,7 @@ test "in a walk, nothing takes a burr from its stalk" {
   sitting.move_lens(stalks.places[0] - sitting.lens.place())
   sitting.tap_under_lens()
   sitting.advance(1.0)
-  expect sitting.scene.ids().filter(id => sitting.scene.is_picked(id)) == [5, 7, 8, 10]
+  expect sitting.scene.ids().filter(id => sitting.scene.is_off_stalk(id)) == [5, 7, 8, 10]
   expect not sitting.can_throw() and figures(sitting) == (4, 0, 0)
 }
 
@@ -164,7 +164,7 @@ test "a burr that's dropped back on the sleeve has to come off again" {
   expect dropped.spent.wool >= held.spent.wool > 0
 
   sitting.perform(:roll)
-  while sitting.scene.is_picked(last_burr) {
+  while sitting.scene.is_off_stalk(last_burr) {
     expect walk_of(sitting).phase == :walking
     sitting.advance(plane.step_time)
   }
@@ -269,7 +269,7 @@ test "through rough play, the figures and the ending agree with a model" {
   (hedge, seed) = (each(Hedge.all), each(0..3))
   var sitting = at_the_start(hedge), rng = random.new(seed), steps = 0
   first = copy sitting.scene
-  var freed_at = first.ids().map(id => if first.is_picked(id) { 1 } else { -72 })
+  var freed_at = first.ids().map(id => if first.is_off_stalk(id) { 1 } else { -72 })
   while walk_of(sitting).phase == :walking {
     (before, stalks_before) = (walk_of(sitting).score().spent, copy sitting.scene.stalks)
     if rng.chance(0.003) { act_at_random(edit sitting, edit rng) }
@@ -279,7 +279,7 @@ test "through rough play, the figures and the ending agree with a model" {
     scene = sitting.scene
     for id in scene.ids() {
       if scene.footing(id) is not none { freed_at[id] = steps + 1 }
-      expect stalks_before[id] is :bare or not scene.is_picked(id)
+      expect stalks_before[id] is :bare or not scene.is_off_stalk(id)
     }
 
     now = walk_of(sitting).score()

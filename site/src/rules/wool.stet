@@ -38,7 +38,7 @@ pub fn knit_loops(edit rng: Rng) -> List<Loop> {
   loops
 }
 
-// Picks one of the loops that are within a column or so of this spot.
+// Chooses one of the loops that are within a column or so of this spot.
 pub fn loop_near(spot: Spot, edit rng: Rng) -> Int {
   along = (spot.column + 1.6 * rng.float() - 0.8) * F64(loops_per_column)
   Int(spot.side) * loops_per_side + along.to_int_clamped(0, loops_per_side - 1)

@@ -57,7 +57,7 @@ pub fn World.new(seed: Int) -> World {
 
 pub fn World.ids(self) -> List<Int> { List.filled_by(@burrs.size, id => id) }
 
-pub fn World.is_picked(self, id: Int) -> Bool { @stalks[id] is :bare }
+pub fn World.is_off_stalk(self, id: Int) -> Bool { @stalks[id] is :bare }
 
 // The hand, if it's holding this burr.
 pub fn World.holder(self, id: Int) -> Hand? {
@@ -65,7 +65,7 @@ pub fn World.holder(self, id: Int) -> Hand? {
 }
 
 pub fn World.is_free(self, id: Int) -> Bool {
-  @is_picked(id) and @holder(id) is none and not @catches.holds(id)
+  @is_off_stalk(id) and @holder(id) is none and not @catches.holds(id)
 }
 
 // The side of the sleeve that a burr is stuck to, by its own hooks or through its clump.
@@ -148,7 +148,7 @@ pub fn World.throw(edit self, id: Int, target: Vec) {
   body.spin = 12.0 * @rng.float() - 6.0
 }
 
-// Takes hold of a burr at this point, and picks it if it's still on its stalk.
+// Takes hold of a burr at this point, and takes it off its stalk if it's still there.
 pub fn World.grab(edit self, id: Int, point: Vec) {
   claim identical(@catches, old @catches) and @hand?.burr == id
   claim identical(@burrs, old @burrs)
@@ -226,7 +226,7 @@ fn World.regrow(edit self) {
   claim identical(self, World { ..old self, burrs: @burrs, stalks: @stalks, catches: @catches })
   claim @burrs.size == old @burrs.size
   claim every id in 0..@burrs.size {
-    if @is_picked(id) { identical(@burrs[id], old @burrs[id]) }
+    if @is_off_stalk(id) { identical(@burrs[id], old @burrs[id]) }
   }
 
   claim every id in 0..@burrs.size {
@@ -268,10 +268,10 @@ fn World.snag(edit self) {
 
   earlier = @catches.all.size
   for id in 0..@burrs.size {
-    if not @is_picked(id) { continue }
+    if not @is_off_stalk(id) { continue }
     snagging.snag_wool(edit @catches, id, @burrs[id], @holder(id), @loops, @sleeve, edit @rng)
     for other in 0..@burrs.size {
-      if other == id or not @is_picked(other) { continue }
+      if other == id or not @is_off_stalk(other) { continue }
       snagging.snag_burr(edit @catches, id, other, @burrs, @holder(id), edit @rng)
     }
   }
@@ -328,7 +328,7 @@ fn World.gather_pushes(edit self) -> List<Push> {
     forces.rest_on_sleeve(@burrs[id], edit pushes[id], edit @sleeve)
   }
 
-  bound = @ids().filter(id => @is_picked(id) and not @is_free(id))
+  bound = @ids().filter(id => @is_off_stalk(id) and not @is_free(id))
   for i, id in bound {
     for other in bound[..i] { forces.jostle(id, other, @burrs, edit pushes) }
   }
@@ -345,7 +345,7 @@ fn World.move_burrs(edit self, pushes: [Push]) {
   for id in 0..@burrs.size {
     if @is_free(id) {
       @burrs[id] = @burrs[id].moved(Push {})
-    } else if @is_picked(id) {
+    } else if @is_off_stalk(id) {
       @burrs[id] = @burrs[id].moved(pushes[id])
     }
   }

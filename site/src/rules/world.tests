@@ -20,7 +20,7 @@ test "a burr that's thrown past the cuff is lost, and grows again" {
   var scene = World(1)
   scene.throw(11, vec(1250.0, 300.0))
   run(edit scene, 500ms)
-  expect scene.is_picked(11) and scene.catches.all.is_empty()
+  expect scene.is_off_stalk(11) and scene.catches.all.is_empty()
   run(edit scene, 4s)
   expect scene.stalks[11] == :bearing(1.0)
   expect scene.burrs[11].position == stalks.places[11]
