@@ -1,4 +1,5 @@
-// A sitting with the sleeve: the world, and what the player is doing to it.
+// A sitting with the sleeve: the world, and what the player is doing to it. This file has the state
+// and the clock, and its parts have what the player can do.
 import random { Rng }
 import ./burr
 import ./checkpoint { Checkpoint }
@@ -16,12 +17,7 @@ import ./strands { Strand }
 import ./walk { Walk }
 import ./world { World }
 
-// A pointer has tapped, and not dragged, if it strays no further than this share of the distance
-// from which it can take a burr. That suits a finger's wobble on a screen of any size.
-const tap_share = 0.4
-
-// A browser gives no pointer this id.
-const keyboard = -2
+part buttons, pointer, put_back, retry_proof
 
 // A hook that let go `delay` seconds into the latest advance. Its force is from 0 to 1.
 pub data Snap { delay: F64, force: F64 }
@@ -149,14 +145,6 @@ fn Play.lead_lens_to_fuzz(edit self, slipped: Strand) {
   @lens.note_fuzz(cloth.resting_place(spot.side, spot.column) + vec(0.0, 8.0 * spot.side.outward))
 }
 
-fn Play.steer_gesture(edit self) {
-  if edit @control is :performing(motion) {
-    motion.step(@scene.footing(@chosen) is not none)
-    @scene.drag(motion.target)
-    if motion.is_over() { @empty_hand() }
-  }
-}
-
 // The chosen burr's catches, which are drawn with a bead each.
 pub fn Play.held_strands(self) -> List<Strand> {
   claim result.map(strand => strand.caught) == catches_of(@scene.catches.all, @chosen)
@@ -178,44 +166,6 @@ pub fn Play.tally(self) -> Tally {
   }
 }
 
-// `radius` is how far from a burr's center the pointer may be and still take it.
-pub fn Play.pointer_down(edit self, pointer: Int, point: Vec, radius: F64) {
-  claim identical(@walk, old @walk)
-  claim if @walk is not none { none_left_its_stalk(old @scene.stalks, @scene.stalks) }
-
-  // It isn't a move yet, but a drag of a burr on the sleeve remembers how things stood.
-  claim @last_move is none or identical(@last_move, old @last_move)
-  claim if @control is :dragging(held) and held.pointer == pointer {
-    if held.checkpoint is some(saved) {
-      saved.burr == @chosen and is_as_it_was(old @scene, saved.scene)
-    }
-  }
-
-  // A touch that takes no burr is only a look.
-  claim if old @burr_to_take(point, radius) is none { is_undisturbed(old self, self) }
-
-  if @control is :dragging(drag) and drag.pointer != pointer { return }
-  id = @burr_to_take(point, radius) else {
-    @lose_focus()
-    @looking = pointer
-    @lens.move_to(point)
-    return
-  }
-
-  @empty_hand()
-  @choose(id)
-  was_on_stalk = not @scene.is_off_stalk(id)
-  checkpoint: Checkpoint? = if @scene.footing(id) is none { none } else { @checkpoint() }
-  tap_radius = tap_share * radius
-  @control = :dragging(Drag { pointer, start: point, tap_radius, was_on_stalk, checkpoint })
-  @scene.grab(id, point)
-}
-
-fn Play.burr_to_take(self, point: Vec, radius: F64) -> Int? {
-  id = try @scene.burr_near(point, radius)
-  if @is_open() and (@walk is none or @scene.is_off_stalk(id)) { id } else { none }
-}
-
 fn Play.choose(edit self, id: Int) {
   proved require @scene.hand is none
 
@@ -227,212 +177,6 @@ fn Play.choose(edit self, id: Int) {
   @chosen = id
   @looking = none
   @lens.follow_burr()
-}
-
-// Unless a burr was being dragged, the world is just as it was, and so is any button's move.
-spec fn is_undisturbed(before: Play, after: Play) -> Bool {
-  if before.control is :dragging(_) { return true }
-  identical(after.scene, before.scene)
-    and after.chosen == before.chosen
-    and (before.control is not :performing(_) or identical(after.control, before.control))
-}
-
-pub fn Play.pointer_move(edit self, pointer: Int, point: Vec) {
-  claim goes_on(old @walk, @walk) and is_undisturbed(old self, self)
-  claim identical(@last_move, old @last_move)
-    or (old @control is :dragging(held) and identical(@last_move, held.checkpoint))
-
-  // A tap doesn't steer a burr that's on the sleeve, whether or not it was when the tap began.
-  claim if @control is :dragging(held) and held.is_tap and old @scene.footing(@chosen) is not none {
-    identical(@scene, old @scene)
-  }
-
-  if @looking == pointer { @lens.move_to(point) }
-  if edit @control is :dragging(drag) and drag.pointer == pointer {
-    if drag.is_tap and distance(point, drag.start) > drag.tap_radius {
-      drag.is_tap = false
-      if drag.checkpoint.take() is some(earlier) { @last_move = earlier }
-      if edit @walk is some(trip) { trip.count_pick() }
-    }
-
-    // A tap can't be put back, and is free in a walk, so it mustn't be able to work a burr loose.
-    if not drag.is_tap or (@walk is none and @scene.footing(@chosen) is none) { @scene.drag(point) }
-  }
-}
-
-pub fn Play.pointer_up(edit self, pointer: Int) {
-  // Lifting the pointer that's dragging a burr always lets go of it, and lifting another never
-  // does.
-  claim if old @control is :dragging(held) { (@scene.hand is none) == (held.pointer == pointer) }
-  claim identical(@walk, old @walk) and identical(@last_move, old @last_move)
-  claim is_undisturbed(old self, self)
-
-  if @control is :dragging(drag) and drag.pointer == pointer and drag.is_tap and drag.was_on_stalk {
-    target = on_the_arm(drag.start.x)
-    @empty_hand()
-    @scene.throw(@chosen, target)
-  } else {
-    @pointer_cancel(pointer)
-  }
-}
-
-// Ends whatever this pointer was doing, without counting it as a tap.
-pub fn Play.pointer_cancel(edit self, pointer: Int) {
-  claim if old @control is :dragging(held) { (@scene.hand is none) == (held.pointer == pointer) }
-  claim is_undisturbed(old self, self)
-
-  if @looking == pointer { @looking = none }
-  if @control is :dragging(drag) and drag.pointer == pointer { @empty_hand() }
-}
-
-// The window has lost the focus, which ends whatever any pointer was doing, but no button's move.
-pub fn Play.lose_focus(edit self) {
-  claim if old @control is :dragging(_) { @scene.hand is none }
-  claim is_undisturbed(old self, self)
-
-  @looking = none
-  if @control is :dragging(_) { @empty_hand() }
-}
-
-pub fn Play.move_lens(edit self, step: Vec) {
-  claim identical(self, Play { ..old self, lens: @lens })
-
-  @lens.move_by(step)
-}
-
-// Taps the nearest burr that the lens shows any of.
-pub fn Play.tap_under_lens(edit self) {
-  @pointer_down(keyboard, @lens.place(), @lens.radius + burr.reach)
-  @pointer_up(keyboard)
-}
-
-pub fn Play.can_throw(self) -> Bool {
-  @walk is none and @scene.ids().any(id => not @scene.is_off_stalk(id))
-}
-
-// Throws any burr from the hedge at the part of the sleeve that every screen shows.
-pub fn Play.throw_next(edit self) {
-  claim if old @walk is not none { identical(self, old self) }
-
-  if @control is :dragging(_) or @walk is not none { return }
-  id = @rng.choice(@scene.ids().filter(id => not @scene.is_off_stalk(id))) else return
-  @empty_hand()
-  @choose(id)
-  @scene.throw(id, on_the_arm(630.0 + 320.0 * @rng.float()))
-}
-
-// Makes a move with the chosen burr or, if that's not on the sleeve, with one that is.
-pub fn Play.perform(edit self, move: Move) {
-  // Press only ever takes a burr that holds wool itself.
-  claim if move == :press and not identical(self, old self) {
-    @scene.hand?.burr == @chosen and holds_wool(@scene.catches.all, @chosen)
-  }
-
-  // No move leaves the chosen burr's clump while that's on the sleeve.
-  claim if old @scene.stuck_burrs().has(old @chosen) {
-    @chosen == old @chosen or old @scene.catches.clump_of(old @chosen).has(@chosen)
-  }
-
-  // Starting a move makes and ends no catch. That's left to the world's steps.
-  claim identical(@scene.catches, old @scene.catches)
-  claim goes_on(old @walk, @walk)
-
-  // A move that starts remembers how things stood, and which burr it took.
-  claim identical(self, old self)
-    or (@last_move is some(saved)
-      and saved.burr == @chosen
-      and is_as_it_was(old @scene, saved.scene))
-
-  if @control is :dragging(_) or not @is_open() { return }
-
-  // A key that's held down repeats, and a move that kept starting again would get nowhere.
-  if @control is :performing(motion) and motion.move == move { return }
-  stuck = @scene.stuck_burrs()
-  wanted = if stuck.has(@chosen) { @chosen } else { stuck.first() else return }
-  id = if move == :press { @nearest_in_wool(wanted) } else { wanted }
-  side = @scene.footing(id) else panic("a stuck burr has a footing")
-  start = @scene.burrs[id].position
-  @empty_hand()
-  @choose(id)
-  @last_move = @checkpoint()
-  @control = :performing(Gesture(move, start, side, @way_to_roll(start)))
-  @scene.grab(id, start)
-  if edit @walk is some(trip) { trip.count_pick() }
-}
-
-// The burr of this one's clump that's nearest to it and holds wool, which may be itself. Pressing
-// one that only hangs there would drive it into its neighbor, and could knock them both off.
-fn Play.nearest_in_wool(self, id: Int) -> Int {
-  holders = @scene.catches.clump_of(id).filter(member => @scene.catches.loops_held_by(member) > 0)
-  center = @scene.burrs[id].position
-  holders.min_by(member => distance(@scene.burrs[member].position, center))
-    else panic("a stuck burr's clump holds wool")
-}
-
-// A burr is rolled to the right, unless it would run into another there.
-fn Play.way_to_roll(self, start: Vec) -> F64 {
-  if @scene.burr_near(start + vec(80.0, 0.0), 70.0) is none { 1.0 } else { -1.0 }
-}
-
-fn Play.checkpoint(self) -> Checkpoint {
-  proved require @scene.hand is none
-
-  Checkpoint(@chosen, @scene, @notes, @walk)
-}
-
-pub fn Play.can_put_back(self) -> Bool { @is_open() and @last_move is not none }
-
-// The world's random numbers go back with the rest of it, so a move that's made again goes the same
-// way.
-pub fn Play.put_back(edit self) {
-  claim if old @last_move is some(saved) and old @is_open() {
-    identical(@scene, saved.scene) and @chosen == saved.burr and @scene.hand is none
-  } else {
-    identical(self, old self)
-  }
-
-  claim not @can_put_back()
-
-  // It wipes no chart, card or hint, adds nothing to be heard, and refunds nothing in a walk.
-  claim identical(@notes.trace, old @notes.trace) and identical(@notes.latest, old @notes.latest)
-  claim identical(@learned, old @learned) and identical(@snaps, old @snaps)
-  claim goes_on(old @walk, @walk)
-
-  if not @is_open() { return }
-  earlier = @last_move.take() else return
-  @control = :idle
-  @scene = earlier.scene
-  @notes.put_back(earlier.notes)
-  if edit @walk is some(trip) and earlier.walk is some(begun) { trip.put_back(begun) }
-  @choose(earlier.burr)
-}
-
-// Only the proof below calls these two.
-fn after_move(take sitting: Play, move: Move) -> Play {
-  sitting.perform(move)
-  sitting
-}
-
-fn after_retry(take sitting: Play, move: Move) -> Play {
-  sitting.put_back()
-  sitting.perform(move)
-  sitting
-}
-
-// `later` is the sitting at any time while this move is still the last. Made again after Put back,
-// the move starts from the very same world, with the hand steered in the same way. Press is only
-// tested, since its choice of burr goes by distances.
-pub proof fn a_move_starts_again_as_it_did(before: Play, move: Move, later: Play) {
-  claim if after_move(before, move) returns first {
-    if after_retry(later, move) returns second {
-      if not identical(first, before)
-          and identical(later.last_move, first.last_move)
-          and later.is_open()
-          and move != :press {
-        identical(second.scene, first.scene) and identical(second.control, first.control)
-      }
-    }
-  }
 }
 
 // Ends whatever the hand is doing, and leaves the burr where it is.
