@@ -49,10 +49,9 @@ pub fn Play.perform(edit self, move: Move) {
   start = @scene.burrs[id].position
   @empty_hand()
   @choose(id)
-  @last_move = @checkpoint()
+  @record_move(@checkpoint())
   @control = :performing(Gesture(move, start, side, @way_to_roll(start)))
   @scene.grab(id, start)
-  if edit @walk is some(trip) { trip.count_pick() }
 }
 
 // The burr of this one's clump that's nearest to it and holds wool, which may be itself. Pressing

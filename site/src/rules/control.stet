@@ -1,7 +1,7 @@
 // What has the hand. Only one thing has it at a time.
 import ./checkpoint { Checkpoint }
 import ./gesture { Gesture, Move }
-import ./plane { Vec }
+import ./plane { Vec, distance }
 
 // It's a tap until the pointer strays. A tap on a burr that was still on its stalk throws it.
 pub data Drag {
@@ -14,6 +14,8 @@ pub data Drag {
   is_tap: Bool = true,
 }
 
+pub fn Drag.has_strayed(self, point: Vec) -> Bool { distance(point, @start) > @tap_radius }
+
 pub type Control = idle | dragging(Drag) | performing(Gesture)
 
 // The button's move that's running, if any.
@@ -22,3 +24,7 @@ pub fn Control.button(self) -> Move? {
 }
 
 pub fn Control.is_tap(self) -> Bool { self is :dragging(drag) and drag.is_tap }
+
+pub fn Control.is_drag_by(self, pointer: Int) -> Bool {
+  self is :dragging(drag) and drag.pointer == pointer
+}

@@ -133,8 +133,11 @@ fn Play.follow_walk(edit self) {
     if trip.burrs_left() == 0 { is_clean(@scene.catches.all) }
   }
 
-  if edit @walk is some(trip) { trip.observe(@scene) }
-  if @walk?.phase == :over and @scene.hand is not none { @empty_hand() }
+  // No burr may be held once the walk is over, so it's set aside until the hand is empty.
+  var trip = @walk.take() else return
+  trip.observe(@scene)
+  if trip.phase == :over { @empty_hand() }
+  @walk = trip
 }
 
 // A burr may hold the wool only through its clump, so the whole clump's fuzz counts as its own.
@@ -177,6 +180,13 @@ fn Play.choose(edit self, id: Int) {
   @chosen = id
   @looking = none
   @lens.follow_burr()
+}
+
+// A drag or a button's move has begun. It's a pick in a walk, and can be put back if it began on
+// the sleeve, which is when it has a checkpoint.
+fn Play.record_move(edit self, take earlier: Checkpoint?) {
+  if earlier is not none { @last_move = earlier }
+  if edit @walk is some(trip) { trip.count_pick() }
 }
 
 // Ends whatever the hand is doing, and leaves the burr where it is.

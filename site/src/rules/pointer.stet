@@ -57,16 +57,22 @@ pub fn Play.pointer_move(edit self, pointer: Int, point: Vec) {
   }
 
   if @looking == pointer { @lens.move_to(point) }
-  if edit @control is :dragging(drag) and drag.pointer == pointer {
-    if drag.is_tap and distance(point, drag.start) > drag.tap_radius {
-      drag.is_tap = false
-      if drag.checkpoint.take() is some(earlier) { @last_move = earlier }
-      if edit @walk is some(trip) { trip.count_pick() }
-    }
+  if not @control.is_drag_by(pointer) { return }
+  @end_tap_if_strayed(point)
+  if @follows_the_pointer() { @scene.drag(point) }
+}
 
-    // A tap can't be put back, and is free in a walk, so it mustn't be able to work a burr loose.
-    if not drag.is_tap or (@walk is none and @scene.footing(@chosen) is none) { @scene.drag(point) }
+fn Play.end_tap_if_strayed(edit self, point: Vec) {
+  if edit @control is :dragging(drag) and drag.is_tap and drag.has_strayed(point) {
+    drag.is_tap = false
+    earlier = drag.checkpoint.take()
+    @record_move(earlier)
   }
+}
+
+// A tap can't be put back, and is free in a walk, so it mustn't be able to work a burr loose.
+fn Play.follows_the_pointer(self) -> Bool {
+  not @control.is_tap() or (@walk is none and @scene.footing(@chosen) is none)
 }
 
 pub fn Play.pointer_up(edit self, pointer: Int) {
@@ -91,7 +97,7 @@ pub fn Play.pointer_cancel(edit self, pointer: Int) {
   claim is_undisturbed(old self, self)
 
   if @looking == pointer { @looking = none }
-  if @control is :dragging(drag) and drag.pointer == pointer { @empty_hand() }
+  if @control.is_drag_by(pointer) { @empty_hand() }
 }
 
 // The window has lost the focus, which ends whatever any pointer was doing, but no button's move.
