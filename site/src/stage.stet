@@ -12,11 +12,9 @@ fn animate_stage(canvas: HTMLCanvasElement) {
   // Neither canvas skips a frame, which would leave it showing catches that have gone.
   claim before Window.next_frame() { Easel.paint_stage.calls.size == Window.next_frame.calls.size }
 
-  easel.listen_for_resets(canvas)
-  var stand = easel.for_stage(canvas)
+  var stand = Easel(canvas, :stage)
   var last_frame = await Window.next_frame()
   loop {
-    if stand.is_stale() { stand = easel.for_stage(canvas) }
     stand.paint_stage(game.sitting)
     now = await Window.next_frame()
     game.advance(min(now - last_frame, longest_frame_ms) / 1000.0)
@@ -27,11 +25,9 @@ fn animate_stage(canvas: HTMLCanvasElement) {
 fn animate_lens(canvas: HTMLCanvasElement) {
   claim before Window.next_frame() { Easel.paint_lens.calls.size == Window.next_frame.calls.size }
 
-  easel.listen_for_resets(canvas)
-  var stand = easel.for_lens(canvas)
+  var stand = Easel(canvas, :lens)
   loop {
     _ = await Window.next_frame()
-    if stand.is_stale() { stand = easel.for_lens(canvas) }
     stand.paint_lens(game.sitting)
   }
 }

@@ -12,14 +12,10 @@ pub fn sheet(size: Vec) -> Pen {
   canvas.width = size.x.ceil()
   canvas.height = size.y.ceil()
   pen = canvas.get_context("2d") else panic("a new canvas has a 2D context")
+
+  // resets.stet tells a wiped sheet by its losing this.
   pen.line_cap = :round
   pen
-}
-
-// When the browser resets its graphics, it wipes each sheet in its own time, and resets its pen.
-// Nothing else takes away the round cap.
-pub fn is_wiped(picture: HTMLCanvasElement) -> Bool {
-  picture.get_context("2d")?.line_cap != :round
 }
 
 pub fn look_through(pen: Pen, camera: Camera) {

@@ -1,29 +1,34 @@
-// An easel is a canvas on the page, with the pictures that were painted to suit its size.
+// An easel is a canvas on the page, with the pictures that were painted to suit its size. It paints
+// them again by itself if the canvas is resized, or if the browser resets its graphics.
 import browser
 import ../rules/camera { Camera, framing }
 import ../rules/meaning { catches_of }
 import ../rules/plane { Vec, vec }
 import ../rules/play { Play }
-import ./brushes { Pen, is_wiped, look_through, sheet }
+import ./brushes { Pen, look_through, sheet }
 import ./burrs { burr_picture }
 import ./fibers
 import ./hedge
 import ./knit { Swatch }
 import ./marks
 import ./mitten
+import ./resets
 
-// How many times the browser has given one of the page's canvases its context back.
-var resets = 0
-
-pub fn listen_for_resets(canvas: HTMLCanvasElement) { canvas.on_contextrestored(_ => @resets += 1) }
+pub type Subject = stage | lens
 
 pub type Easel {
+  subject: Subject,
   pen: Pen,
   size: Vec,
   backdrop: HTMLCanvasElement,
   swatch: Swatch,
   burr: HTMLCanvasElement,
-  resets_seen: Int,
+  watch: resets.Watch,
+}
+
+pub fn Easel.new(canvas: HTMLCanvasElement, subject: Subject) -> Easel {
+  resets.listen_to(canvas)
+  set_up(canvas, subject)
 }
 
 // The size that a canvas should have, to be sharp on this screen.
@@ -32,50 +37,42 @@ fn pixel_size(canvas: HTMLCanvasElement) -> Vec {
   (size * min(window.device_pixel_ratio, 2.0)).map(side => max(side.round(), 1.0))
 }
 
-pub fn for_stage(canvas: HTMLCanvasElement) -> Easel {
-  camera = framing(pixel_size(canvas))
-  backdrop = sheet(camera.size)
-  hedge.paint_hedge(backdrop, camera)
-  mitten.paint_mitten(backdrop)
-  set_up(canvas, backdrop, camera.scale)
-}
-
-pub fn for_lens(canvas: HTMLCanvasElement) -> Easel {
-  size = pixel_size(canvas)
-  backdrop = sheet(size)
-  hedge.paint_haze(backdrop, size)
-  set_up(canvas, backdrop, size.x / 90.0)
-}
-
-fn set_up(canvas: HTMLCanvasElement, backdrop: Pen, scale: F64) -> Easel {
+fn set_up(canvas: HTMLCanvasElement, subject: Subject) -> Easel {
   size = pixel_size(canvas)
   canvas.width = size.x
   canvas.height = size.y
   pen = canvas.get_context("2d") else panic("this canvas is only used in 2D")
-  Easel {
-    pen,
-    size,
-    backdrop: backdrop.canvas,
-    swatch: Swatch(scale),
-    burr: burr_picture(scale),
-    resets_seen: @resets,
+  scale = if subject == :stage { framing(size).scale } else { size.x / 90.0 }
+  (backdrop, swatch, burr) = (backdrop_for(subject, size), Swatch(scale), burr_picture(scale))
+  watch = resets.Watch([backdrop, swatch.image, burr])
+  Easel { subject, pen, size, backdrop, swatch, burr, watch }
+}
+
+fn backdrop_for(subject: Subject, size: Vec) -> HTMLCanvasElement {
+  pen = sheet(size)
+  match subject {
+    :stage => {
+      hedge.paint_hedge(pen, framing(size))
+      mitten.paint_mitten(pen)
+    }
+    :lens => hedge.paint_haze(pen, size)
   }
+
+  pen.canvas
 }
 
-// Whether it's time for a new easel. There's no use in painting one until the browser can draw.
-pub fn Easel.is_stale(self) -> Bool {
-  was_reset = @resets_seen != easel.resets or [@backdrop, @swatch.image, @burr].any(is_wiped)
-  if not was_reset and @size == pixel_size(@pen.canvas) { return false }
-
-  // Not every browser can be asked.
-  not (@pen.is_context_lost() catch _ { false })
+// There's no use in painting the pictures again until the browser can draw.
+fn Easel.keep_fresh(edit self) {
+  is_stale = @watch.has_seen_a_reset() or @size != pixel_size(@pen.canvas)
+  if is_stale and resets.can_draw(@pen) { self = set_up(@pen.canvas, @subject) }
 }
 
-pub fn Easel.paint_stage(self, sitting: Play) {
+pub fn Easel.paint_stage(edit self, sitting: Play) {
   // A frame has as many beads as the page counts, and a strand for every catch.
   claim fibers.paint_bead.calls.size == catches_of(sitting.scene.catches.all, sitting.chosen).size
   claim fibers.paint_strand.calls.size == sitting.scene.catches.all.size
 
+  @keep_fresh()
   camera = framing(@size)
   @clear(camera)
   @paint_scene(camera, sitting)
@@ -84,10 +81,11 @@ pub fn Easel.paint_stage(self, sitting: Play) {
   marks.paint_fingers(@pen, sitting.scene)
 }
 
-pub fn Easel.paint_lens(self, sitting: Play) {
+pub fn Easel.paint_lens(edit self, sitting: Play) {
   claim fibers.paint_bead.calls.size == catches_of(sitting.scene.catches.all, sitting.chosen).size
   claim fibers.paint_strand.calls.size == sitting.scene.catches.all.size
 
+  @keep_fresh()
   camera = sitting.lens.camera(@size)
   @clear(camera)
   mitten.paint_mitten(@pen)
