@@ -3,12 +3,10 @@ import random { Rng }
 import ./attempts { Removal }
 import ./catches { Catches }
 import ./gesture { Move }
-import ./helpers { after_throws, at_the_start }
+import ./helpers { after_throws, at_the_start, finger, place_of, touch }
 import ./plane { step_time, vec }
 import ./play { Play }
 import ./stroke { Style }
-
-const finger = 1
 
 type Doing = resting | tapping | pressing | working
 
@@ -41,16 +39,16 @@ fn Account.matches(self, card: Removal) -> Bool {
   }
 }
 
-// `settled` has the accounts of the burrs that were taken, and have come off.
-type Ledger { open: Map<Int, Account> = Map(), turn: Int = 0, settled: List<Account> = [] }
+// `closed` has the accounts of the burrs that were taken, and have come off.
+type Ledger { open: Map<Int, Account> = Map(), turn: Int = 0, closed: List<Account> = [] }
 
 // Taps a burr, or works at it for a while that's often too short to get it off, and then waits.
 fn Ledger.take_turn(edit self, edit sitting: Play, edit rng: Rng) {
   id = rng.choice(sitting.scene.stuck_burrs()) else return
-  start = copy sitting.scene.burrs[id].position
+  start = place_of(sitting, id)
   outward = if start.y < 400.0 { -1.0 } else { 1.0 }
   @turn += 1
-  sitting.pointer_down(finger, start, 40.0)
+  touch(edit sitting, start)
   match rng.below(8) {
     0 => @run(edit sitting, :tapping, rng.below(200))
     1..=3 => {
@@ -124,34 +122,34 @@ fn Ledger.check(edit self, before: Map<Style, Removal>, cards: Map<Style, Remova
     expect due.any(account => cards.any((_, card) => account.matches(card)))
   }
 
-  @settled.extend(off)
+  @closed.extend(off)
 }
 
 test "however a lone burr is worked off, its card has each loop that it held, and the peak force" {
   set_time_limit(240s)
-  var settled = List<Account>()
+  var closed = List<Account>()
   for seed in 0..20 {
     var sitting = after_throws(seed, 0), rng = random.new(seed), ledger = Ledger {}
     for _ in 0..16 { ledger.take_turn(edit sitting, edit rng) }
-    settled.extend(ledger.settled)
+    closed.extend(ledger.closed)
   }
 
-  expect settled.count(account => account.strokes.size > 1) >= 10
+  expect closed.count(account => account.strokes.size > 1) >= 10
 }
 
 test "among clumps, a burr that frees two loops is noted whatever held it last, and a hanger isn't" {
   set_time_limit(240s)
-  var settled = List<Account>()
+  var closed = List<Account>()
 
   // In seed 110 a Press knocks another clump off, and in 309 two burrs part as they come clear.
   for seed in List.filled_by(32, seed => seed) + [110, 309] {
     var sitting = if seed < 4 { at_the_start(:thicket) } else { after_throws(seed, 11) }
     var rng = random.new(seed), ledger = Ledger {}
     for _ in 0..24 { ledger.take_turn(edit sitting, edit rng) }
-    settled.extend(ledger.settled)
+    closed.extend(ledger.closed)
   }
 
-  torn = settled.filter(account => account.was_torn)
+  torn = closed.filter(account => account.was_torn)
   expect torn.count(account => account.loops >= 2 and account.others > 0) >= 5
   expect torn.count(account => account.loops == 0 and account.others >= 2) >= 3
 }

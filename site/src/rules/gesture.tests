@@ -1,27 +1,22 @@
-import ./helpers { after_throws }
+import ./helpers { after_throws, make, place_of, settled, tap, touch }
 import ./plane { distance }
 import ./play { Play }
 
 fn after(seed: Int, moves: [Move]) -> Play {
-  var sitting = Play(seed)
-  sitting.advance(1.5)
-  for move in moves {
-    sitting.perform(move)
-    sitting.advance(5.0)
-  }
-
+  var sitting = settled(seed)
+  for move in moves { make(edit sitting, move, 5.0) }
   sitting
 }
 
 test "a press leaves the burr on the sleeve with more catches" {
   seed = each(0..4)
-  pressed = after(seed, [:press])
-  expect pressed.tally().catches > after(seed, []).tally().catches
-  expect pressed.scene.hand is none and pressed.tally().stuck == 3
+  sitting = after(seed, [:press])
+  expect sitting.tally().catches > settled(seed).tally().catches
+  expect sitting.scene.hand is none and sitting.tally().stuck == 3
 }
 
 test "Press chooses the burr that holds the wool, and the lens and the count follow it" {
-  var sitting = after(1, [])
+  var sitting = settled(1)
   for _ in 0..2 {
     sitting.throw_next()
     sitting.advance(1.0)
@@ -29,8 +24,7 @@ test "Press chooses the burr that holds the wool, and the lens and the count fol
 
   expect sitting.scene.catches.clump_of(sitting.chosen) == [11, 2]
   expect [11, 2].map(id => sitting.scene.catches.loops_held_by(id)) == [0, 7]
-  sitting.perform(:press)
-  sitting.advance(3.0)
+  make(edit sitting, :press, 3.0)
   catches = sitting.scene.catches
   expect sitting.tally().stuck == 5 and sitting.chosen == 2 and catches.loops_held_by(2) >= 10
   expect sitting.tally().catches == catches.loops_held_by(2) + catches.tangles_of(2)
@@ -40,15 +34,13 @@ test "Press chooses the burr that holds the wool, and the lens and the count fol
 
 test "Press doesn't knock a pair of burrs off" {
   var sitting = after_throws(53, 1)
-  sitting.perform(:press)
-  sitting.advance(3.0)
+  make(edit sitting, :press, 3.0)
   expect sitting.tally().stuck == 4
 }
 
 // The burr that's chosen once this one has been tapped, and the move has been asked for.
 fn taken_by(move: Move, take sitting: Play, id: Int) -> Int {
-  sitting.pointer_down(1, sitting.scene.burrs[id].position, 40.0)
-  sitting.pointer_up(1)
+  tap(edit sitting, place_of(sitting, id))
   sitting.perform(move)
   expect sitting.scene.hand?.burr == sitting.chosen
   sitting.chosen
@@ -84,10 +76,9 @@ test "a pull or a roll takes off the chosen burr, and then moves on to the other
 }
 
 test "the pointer takes over from a move, but a move doesn't take over from the pointer" {
-  var sitting = after(1, [])
-  sitting.perform(:pull)
-  sitting.advance(0.1)
-  sitting.pointer_down(1, sitting.scene.burrs[6].position, 40.0)
+  var sitting = settled(1)
+  make(edit sitting, :pull, 0.1)
+  touch(edit sitting, place_of(sitting, 6))
   sitting.perform(:pull)
   sitting.throw_next()
   sitting.advance(3.0)
@@ -96,7 +87,7 @@ test "the pointer takes over from a move, but a move doesn't take over from the 
 }
 
 test "throwing again and again strips the hedge" {
-  var sitting = after(1, [])
+  var sitting = settled(1)
   for _ in 0..11 {
     expect sitting.can_throw()
     sitting.throw_next()
@@ -108,7 +99,7 @@ test "throwing again and again strips the hedge" {
 
 test "asking again for the move that's under way makes no difference to it" {
   (move, frames_between) = (each(Move.all), each(1, 2, 7, 25))
-  var once = after(each(0..2), [])
+  var once = settled(each(0..2))
   once.perform(move)
   var repeated = copy once
   var frame = 0
@@ -123,10 +114,8 @@ test "asking again for the move that's under way makes no difference to it" {
 }
 
 test "a different move takes over from the one that's under way" {
-  var sitting = after(1, [])
-  sitting.perform(:press)
-  sitting.advance(0.1)
-  sitting.perform(:pull)
-  sitting.advance(5.0)
+  var sitting = settled(1)
+  make(edit sitting, :press, 0.1)
+  make(edit sitting, :pull, 5.0)
   expect sitting.scene.stuck_burrs() == [6, 12]
 }

@@ -2,12 +2,10 @@
 import math { tau }
 import random { Rng }
 import ./gesture { Move }
-import ./helpers { after_throws, at_the_start }
+import ./helpers { after_throws, at_the_start, drag, finger, grab_radius, place_of, tap, touch }
 import ./plane { Vec, distance, heading, vec }
 import ./play { Play }
 import ./stalks
-
-const finger = 1
 
 // Holds a finger on this place for a second, and moves it about by up to `wobble`.
 fn hold(edit sitting: Play, place: Vec, radius: F64, wobble: F64, edit rng: Rng) {
@@ -30,7 +28,7 @@ test "on any screen, a tap that wobbles is the same as a still one, and changes 
   var untouched = copy sitting
   untouched.advance(1.5)
   for id in sitting.scene.stuck_burrs() {
-    (place, radius) = (sitting.scene.burrs[id].position, 38.0 + 40.0 * rng.float())
+    (place, radius) = (place_of(sitting, id), 38.0 + 40.0 * rng.float())
     var still = copy sitting, wobbly = copy sitting
     hold(edit still, place, radius, 0.0, edit rng)
     hold(edit wobbly, place, radius, 0.39 * radius, edit rng)
@@ -42,16 +40,14 @@ test "on any screen, a tap that wobbles is the same as a still one, and changes 
 test "in free play, a burr on its stalk or in the air follows the pointer at once" {
   var sitting = after_throws(1, 0)
   if each(false, true) {
-    sitting.pointer_down(finger, stalks.places[0], 40.0)
-    sitting.pointer_up(finger)
+    tap(edit sitting, stalks.places[0])
     sitting.advance(0.02)
   }
 
-  start = copy sitting.scene.burrs[0].position
-  sitting.pointer_down(finger, start, 40.0)
-  sitting.pointer_move(finger, start + vec(10.0, 0.0))
+  start = place_of(sitting, 0)
+  drag(edit sitting, start, vec(10.0, 0.0))
   sitting.advance(0.5)
-  expect distance(sitting.scene.burrs[0].position, start + vec(10.0, 0.0)) < 0.5
+  expect distance(place_of(sitting, 0), start + vec(10.0, 0.0)) < 0.5
 }
 
 // Does any one of the things that only concern the lens. In a walk, that includes touching a burr
@@ -61,7 +57,9 @@ fn look_about(edit sitting: Play, edit rng: Rng) {
   if sitting.walk is not none and rng.chance(0.3) { place = stalks.places[13] }
   pointer = rng.below(2)
   match rng.below(7) {
-    0 => if is_clear_of_burrs(sitting, place, 40.0) { sitting.pointer_down(pointer, place, 40.0) }
+    0 => if is_clear_of_burrs(sitting, place, grab_radius) {
+      touch(edit sitting, place, pointer: pointer)
+    }
     1 => sitting.pointer_move(pointer, place)
     2 => sitting.pointer_up(pointer)
     3 => sitting.pointer_cancel(pointer)
@@ -73,7 +71,7 @@ fn look_about(edit sitting: Play, edit rng: Rng) {
 
 fn is_clear_of_burrs(sitting: Play, place: Vec, radius: F64) -> Bool {
   sitting.scene.ids().all(id => {
-    distance(sitting.scene.burrs[id].position, place) > radius
+    distance(place_of(sitting, id), place) > radius
       or (sitting.walk is not none and not sitting.scene.is_off_stalk(id))
   })
 }
@@ -101,7 +99,7 @@ test "however the player looks about, the buttons' moves go just as they would h
 test "a finger goes on moving the lens after the move has ended, until the tab is left" {
   var sitting = after_throws(1, 0)
   sitting.perform(:pull)
-  sitting.pointer_down(finger, vec(300.0, 100.0), 40.0)
+  touch(edit sitting, vec(300.0, 100.0))
   sitting.advance(3.0)
   sitting.pointer_move(finger, vec(200.0, 100.0))
   expect sitting.tally().stuck == 2 and sitting.lens.place() == vec(200.0, 100.0)

@@ -2,7 +2,7 @@ import ./burr
 import ./camera { framing }
 import ./cloth { Side }
 import ./gesture { Move }
-import ./helpers { at_the_start, walk_of }
+import ./helpers { at_the_start, finger, make, walk_of }
 import ./plane { step_time, vec }
 import ./play { Play }
 import ./score { Score }
@@ -71,24 +71,23 @@ test "Pull straight alone draws out too much wool" {
 type Pick = by_key(move: Move, x: F64, y: F64) | by_hand(x: F64, y: F64, across: F64, down: F64)
 
 // Each pick takes four seconds.
-fn make(edit sitting: Play, pick: Pick) {
+fn make_pick(edit sitting: Play, pick: Pick) {
   match pick {
     :by_key(move, x, y) => {
       // Each press of an arrow key moves the lens by 20 units.
       presses = ((vec(x, y) - sitting.lens.place()) / 20.0).map(count => count.round())
       sitting.move_lens(presses * 20.0)
       sitting.tap_under_lens()
-      sitting.perform(move)
-      sitting.advance(4.0)
+      make(edit sitting, move, 4.0)
     }
     :by_hand(x, y, across, down) => {
-      sitting.pointer_down(1, vec(x, y), 38.0)
+      sitting.pointer_down(finger, vec(x, y), 38.0)
       for frame in 1..=30 {
-        sitting.pointer_move(1, vec(x, y) + vec(across, down) * (F64(frame) / 30.0))
+        sitting.pointer_move(finger, vec(x, y) + vec(across, down) * (F64(frame) / 30.0))
         sitting.advance(0.1)
       }
 
-      sitting.pointer_up(1)
+      sitting.pointer_up(finger)
       sitting.advance(1.0)
     }
   }
@@ -148,7 +147,7 @@ test "each hedge gives three stars to a recorded play by keyboard, and to one by
   (hedge, picks) = each(recorded)
   var sitting = at_the_start(hedge)
   sitting.advance(1.0)
-  for pick in picks { make(edit sitting, pick) }
+  for pick in picks { make_pick(edit sitting, pick) }
   sitting.advance(3.0)
   expect walk_of(sitting).phase == :over and walk_of(sitting).score().stars() == 3
 }

@@ -1,4 +1,5 @@
 import ./cloth { Cloth, Side, Spot }
+import ./gesture { Move }
 import ./hedges { Hedge }
 import ./plane { Vec, step_time, steps_per_second, vec }
 import ./play { Play }
@@ -35,10 +36,23 @@ pub fn after_press(seed: Int, id: Int) -> World {
   scene
 }
 
-// A sitting in which the player has thrown this many burrs, 0.6 s apart, and then waited 1.6 s.
-pub fn after_throws(seed: Int, throws: Int) -> Play {
+// A sitting whose opening burrs have landed. Those are 3, which is chosen, 6 and 12.
+pub fn settled(seed: Int) -> Play {
   var sitting = Play(seed)
   sitting.advance(1.5)
+  sitting
+}
+
+// The same, after burr 3 has been pressed in.
+pub fn pressed(seed: Int) -> Play {
+  var sitting = settled(seed)
+  make(edit sitting, :press, 2.0)
+  sitting
+}
+
+// A sitting in which the player has thrown this many burrs, 0.6 s apart, and then waited 1.6 s.
+pub fn after_throws(seed: Int, throws: Int) -> Play {
+  var sitting = settled(seed)
   for _ in 0..throws {
     sitting.throw_next()
     sitting.advance(0.6)
@@ -55,6 +69,41 @@ pub fn at_the_start(hedge: Hedge) -> Play {
   var sitting = play.walk_home(hedge)
   while walk_of(sitting).phase is :arriving(_) { sitting.advance(step_time) }
   sitting
+}
+
+pub const finger = 1
+
+// How far from a burr's center a test's pointer can take it.
+pub const grab_radius = 40.0
+
+pub fn place_of(sitting: Play, id: Int) -> Vec { sitting.scene.burrs[id].position }
+
+// Leaves the pointer down.
+pub fn touch(edit sitting: Play, place: Vec, pointer: Int = finger) {
+  sitting.pointer_down(pointer, place, grab_radius)
+}
+
+pub fn tap(edit sitting: Play, place: Vec) {
+  touch(edit sitting, place)
+  sitting.pointer_up(finger)
+}
+
+// Leaves the pointer down.
+pub fn drag(edit sitting: Play, from: Vec, by: Vec) {
+  touch(edit sitting, from)
+  sitting.pointer_move(finger, from + by)
+}
+
+// Starts a button's move, and waits.
+pub fn make(edit sitting: Play, move: Move, seconds: F64) {
+  sitting.perform(move)
+  sitting.advance(seconds)
+}
+
+// Starts Pull straight, and stops in the step that frees the burr's last hook.
+pub fn pull_clear(edit sitting: Play) {
+  sitting.perform(:pull)
+  while sitting.scene.footing(sitting.chosen) is not none { sitting.advance(step_time) }
 }
 
 pub fn greatest_lift(sleeve: Cloth) -> F64 {

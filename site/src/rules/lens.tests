@@ -1,12 +1,12 @@
 import random
+import ./helpers { finger, place_of, settled, touch }
 import ./play { Play }
 
 test "the lens keeps every catch in sight through a pull, and then stays on the fuzz" {
-  var sitting = Play(each(0..4))
-  sitting.advance(1.5)
-  start = sitting.scene.burrs[each(3, 6)].position
-  sitting.pointer_down(1, start, 40.0)
-  sitting.pointer_move(1, vec(start.x, if start.y < 400.0 { 0.0 } else { 800.0 }))
+  var sitting = settled(each(0..4))
+  start = place_of(sitting, each(3, 6))
+  touch(edit sitting, start)
+  sitting.pointer_move(finger, vec(start.x, if start.y < 400.0 { 0.0 } else { 800.0 }))
   for _ in 0..120 {
     sitting.advance(1.0 / 60.0)
     for strand in sitting.held_strands() {
@@ -22,35 +22,32 @@ test "the lens keeps every catch in sight through a pull, and then stays on the 
 }
 
 test "a drag that misses every burr moves the lens, until a burr is touched" {
-  var sitting = Play(1)
-  sitting.advance(1.5)
-  sitting.pointer_down(1, vec(800.0, 400.0), 40.0)
-  sitting.pointer_move(1, vec(420.0, 310.0))
-  sitting.pointer_up(1)
-  sitting.pointer_move(1, vec(100.0, 100.0))
+  var sitting = settled(1)
+  touch(edit sitting, vec(800.0, 400.0))
+  sitting.pointer_move(finger, vec(420.0, 310.0))
+  sitting.pointer_up(finger)
+  sitting.pointer_move(finger, vec(100.0, 100.0))
   sitting.advance(1.0)
   expect distance(sitting.lens.center, vec(420.0, 310.0)) < 1.0
-  sitting.pointer_down(1, sitting.scene.burrs[6].position, 40.0)
+  touch(edit sitting, place_of(sitting, 6))
   sitting.advance(1.0)
-  expect distance(sitting.lens.center, sitting.scene.burrs[6].position) < 35.0
+  expect distance(sitting.lens.center, place_of(sitting, 6)) < 35.0
 }
 
 test "the keys can't lose the lens, and don't stop a move or take a burr from the pointer" {
-  var sitting = Play(1)
-  sitting.advance(1.5)
+  var sitting = settled(1)
   sitting.perform(:pull)
   for _ in 0..200 { sitting.move_lens(vec(20.0, -20.0)) }
   expect sitting.lens.place() == vec(1400.0, 0.0) and sitting.scene.hand?.burr == 3
 
-  sitting.pointer_down(1, sitting.scene.burrs[6].position, 40.0)
-  sitting.move_lens(sitting.scene.burrs[12].position - sitting.lens.place())
+  touch(edit sitting, place_of(sitting, 6))
+  sitting.move_lens(place_of(sitting, 12) - sitting.lens.place())
   sitting.tap_under_lens()
   expect sitting.scene.hand?.burr == 6
 }
 
 test "a tap under the lens throws a burr from the hedge, or does nothing if there's none" {
-  var sitting = Play(1)
-  sitting.advance(1.5)
+  var sitting = settled(1)
   for (place, stuck) in [(vec(300.0, 100.0), 3), (vec(790.0, 180.0), 4)] {
     sitting.move_lens(place - sitting.lens.place())
     sitting.tap_under_lens()

@@ -1,16 +1,11 @@
 import random { Rng }
 import ./gesture { Move }
-import ./helpers { after_throws, greatest_lift }
+import ./helpers {
+  after_throws, drag, finger, greatest_lift, make, place_of, pressed, pull_clear, settled, tap,
+  touch,
+}
 import ./plane { Vec, heading, step_time, steps_per_second, vec }
 import ./play { Play }
-
-fn pressed(seed: Int) -> Play {
-  var sitting = Play(seed)
-  sitting.advance(1.5)
-  sitting.perform(:press)
-  sitting.advance(2.0)
-  sitting
-}
 
 test "a removal is noted under its own style, with its peak strain, its lift and its hooks" {
   (move, style) = each((Move.pull, Style.straight), (Move.roll, Style.rolled))
@@ -45,15 +40,13 @@ test "among clumps, Pull straight and Roll off each fill just their own card" {
     (132, 1, Move.roll, Style.rolled),
   )
   var sitting = after_throws(seed, throws)
-  sitting.perform(move)
-  sitting.advance(6.0)
+  make(edit sitting, move, 6.0)
   expect sitting.notes.latest.keys() == [style]
 }
 
 test "Press on a burr that hangs from another fills neither card" {
   var sitting = after_throws(53, 1)
-  sitting.perform(:press)
-  sitting.advance(3.0)
+  make(edit sitting, :press, 3.0)
   expect sitting.notes.latest.size == 0
 }
 
@@ -64,8 +57,7 @@ test "when one move takes over from another, the removal belongs to the one that
 
   // The last hook is overloaded, and so goes in the next step, whatever is done.
   move = each(Move.all)
-  sitting.perform(move)
-  sitting.advance(0.2)
+  make(edit sitting, move, 0.2)
   expect sitting.scene.footing(3) is none
   expect sitting.notes.latest.has(:straight) == (move == :pull)
   expect sitting.notes.latest.has(:rolled) == (move == :roll)
@@ -73,10 +65,10 @@ test "when one move takes over from another, the removal belongs to the one that
 
 test "a peel is noted while the burr is still in the hand" {
   var sitting = pressed(1)
-  start = sitting.scene.burrs[3].position
-  sitting.pointer_down(1, start, 40.0)
+  start = place_of(sitting, 3)
+  touch(edit sitting, start)
   for frame in 1..=60 {
-    sitting.pointer_move(1, start + vec(280.0, -40.0) * (F64(frame) / 60.0))
+    sitting.pointer_move(finger, start + vec(280.0, -40.0) * (F64(frame) / 60.0))
     sitting.advance(1.0 / 60.0)
   }
 
@@ -87,9 +79,8 @@ test "a peel is noted while the burr is still in the hand" {
 
 test "a burr that's swiped along the sleeve, and skips but stays on, isn't noted" {
   var sitting = pressed(1), clear_steps = 0, longest_skip = 0
-  start = sitting.scene.burrs[3].position
-  sitting.pointer_down(1, start, 40.0)
-  sitting.pointer_move(1, start - vec(280.0, 0.0))
+  start = place_of(sitting, 3)
+  drag(edit sitting, start, vec(-280.0, 0.0))
   for _ in 0..4 * steps_per_second {
     sitting.advance(step_time)
     clear_steps = if sitting.scene.footing(3) is none { clear_steps + 1 } else { 0 }
@@ -100,23 +91,18 @@ test "a burr that's swiped along the sleeve, and skips but stays on, isn't noted
   expect sitting.notes.latest.size == 0
 }
 
-fn run_until_clear(edit sitting: Play) {
-  while sitting.scene.footing(sitting.chosen) is not none { sitting.advance(step_time) }
-}
-
 type Meanwhile = hold_on | let_go | throw | press | roll | take_another
 
 test "a removal is noted after 0.15 seconds, whatever the hand does meanwhile" {
   var sitting = pressed(1)
-  sitting.perform(:pull)
-  run_until_clear(edit sitting)
+  pull_clear(edit sitting)
   match each(Meanwhile.all) {
     :hold_on => {}
     :let_go => sitting.empty_hand()
     :throw => sitting.throw_next()
     :press => sitting.perform(:press)
     :roll => sitting.perform(:roll)
-    :take_another => sitting.pointer_down(1, sitting.scene.burrs[6].position, 40.0)
+    :take_another => touch(edit sitting, place_of(sitting, 6))
   }
 
   for _ in 1..least_clear_steps { sitting.advance(step_time) }
@@ -128,8 +114,7 @@ test "a removal is noted after 0.15 seconds, whatever the hand does meanwhile" {
 
 test "a note stays when its burr lands on the sleeve again" {
   var sitting = pressed(1)
-  sitting.perform(:pull)
-  run_until_clear(edit sitting)
+  pull_clear(edit sitting)
   sitting.empty_hand()
   sitting.advance(3.0)
   expect sitting.scene.footing(3) == :top
@@ -138,8 +123,7 @@ test "a note stays when its burr lands on the sleeve again" {
 
 test "a pull that's given up isn't noted" {
   var sitting = pressed(1)
-  sitting.perform(:pull)
-  sitting.advance(0.8)
+  make(edit sitting, :pull, 0.8)
   sitting.empty_hand()
   sitting.advance(2.0)
   expect sitting.notes.latest.size == 0
@@ -150,9 +134,7 @@ test "a burr whose last hook slips once it has been let go is noted, by its last
   sitting.perform(:pull)
   while sitting.held_strands().any(strand => strand.holds()) { sitting.advance(step_time) }
   sitting.empty_hand()
-  if each(false, true) {
-    sitting.pointer_down(1, sitting.scene.burrs[3].position, 40.0)
-  }
+  if each(false, true) { touch(edit sitting, place_of(sitting, 3)) }
 
   sitting.advance(0.2)
   expect sitting.notes.latest.keys() == [Style.straight]
@@ -161,13 +143,11 @@ test "a burr whose last hook slips once it has been let go is noted, by its last
 
 test "a button that finishes another's work fills only its own card, with the figures of both" {
   var sitting = pressed(1)
-  sitting.perform(:roll)
-  sitting.advance(0.7)
+  make(edit sitting, :roll, 0.7)
   sitting.empty_hand()
   sitting.advance(1.0)
   expect 0 < sitting.tally().catches < 19
-  sitting.perform(:pull)
-  sitting.advance(3.0)
+  make(edit sitting, :pull, 3.0)
   expect sitting.notes.latest.keys() == [Style.straight]
   expect sitting.notes.latest[:straight].hooks == 19
 }
@@ -187,10 +167,8 @@ test "a straight pull on a burr nearby adds nothing to a peel's figures" {
 
 // Taps the burr, and makes the move for this long at most.
 fn make_with(edit sitting: Play, id: Int, move: Move, seconds: F64) {
-  sitting.pointer_down(1, sitting.scene.burrs[id].position, 40.0)
-  sitting.pointer_up(1)
-  sitting.perform(move)
-  sitting.advance(seconds)
+  tap(edit sitting, place_of(sitting, id))
+  make(edit sitting, move, seconds)
   sitting.empty_hand()
 }
 
@@ -199,7 +177,7 @@ test "the trace keeps to its length, and stands still when nothing is held" {
   before = copy sitting.notes.trace.samples
   sitting.advance(1.0)
   expect sitting.notes.trace.samples == before
-  sitting.pointer_down(1, sitting.scene.burrs[3].position, 40.0)
+  touch(edit sitting, place_of(sitting, 3))
   sitting.advance(5.0)
   expect sitting.notes.trace.samples.size == 120
 }
@@ -209,29 +187,28 @@ test "the trace keeps to its length, and stands still when nothing is held" {
 fn work_off(edit sitting: Play, id: Int, stroke: Vec, frames: Int = 1) {
   var clear_frames = 0
   for _ in 0..20 {
-    start = sitting.scene.burrs[id].position
-    sitting.pointer_down(1, start, 40.0)
+    start = place_of(sitting, id)
+    touch(edit sitting, start)
     for frame in 1..=60 {
-      sitting.pointer_move(1, start + stroke * min(F64(frame) / F64(frames), 1.0))
+      sitting.pointer_move(finger, start + stroke * min(F64(frame) / F64(frames), 1.0))
       sitting.advance(1.0 / 60.0)
       clear_frames = if sitting.scene.footing(id) is none { clear_frames + 1 } else { 0 }
       if clear_frames == 2 { return carry_away(edit sitting, start) }
     }
 
-    sitting.pointer_up(1)
+    sitting.pointer_up(finger)
     sitting.advance(0.2)
   }
 }
 
 // Lifts the burr well away from the arm, since one that takes hold again at once hasn't come off.
 fn carry_away(edit sitting: Play, from: Vec) {
-  sitting.pointer_move(1, from + vec(0.0, if from.y < 400.0 { -200.0 } else { 200.0 }))
+  sitting.pointer_move(finger, from + vec(0.0, if from.y < 400.0 { -200.0 } else { 200.0 }))
   sitting.advance(0.2)
 }
 
 test "a burr that's rolled off in short strokes isn't noted as a straight pull" {
-  var sitting = Play(1)
-  sitting.advance(1.5)
+  var sitting = settled(1)
   (id, length) = each((6, 30.0), (3, 25.0))
   work_off(edit sitting, id, vec(-length, 0.0))
   expect sitting.notes.latest.keys() == [Style.rolled]
@@ -242,8 +219,7 @@ test "a removal is noted by the way that the burr was dragged, however long the 
   style = each(Style.all)
   var noted = 0
   for seed in 0..64 {
-    var sitting = Play(seed), rng = random.new(seed)
-    sitting.advance(1.5)
+    var sitting = settled(seed), rng = random.new(seed)
     (id, outward) = [(3, -1.0), (6, 1.0), (12, 1.0)][rng.below(3)]
 
     // A roll rises by up to 35 degrees, and a pull strays by up to 10.
@@ -282,7 +258,7 @@ const least_clear_steps = 15 * steps_per_second / 100
 
 // Whatever the pointer was doing, it lets go first.
 fn Session.act(edit self, edit sitting: Play, edit rng: Rng) {
-  sitting.pointer_up(1)
+  sitting.pointer_up(finger)
   match rng.below(6) {
     0 => {}
     1 => sitting.throw_next()
@@ -294,9 +270,8 @@ fn Session.act(edit self, edit sitting: Play, edit rng: Rng) {
     else => {
       id = rng.choice(sitting.scene.stuck_burrs()) else return
       @button = none
-      start = sitting.scene.burrs[id].position
-      sitting.pointer_down(1, start, 40.0)
-      sitting.pointer_move(1, start + vec(200.0 * rng.normal(), 60.0 * rng.normal()))
+      start = place_of(sitting, id)
+      drag(edit sitting, start, vec(200.0 * rng.normal(), 60.0 * rng.normal()))
     }
   }
 }

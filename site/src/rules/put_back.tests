@@ -1,37 +1,19 @@
 // Put back, tried on the rules.
 import random { Rng }
 import ./gesture { Move }
-import ./helpers { after_throws, at_the_start }
+import ./helpers {
+  after_throws, at_the_start, drag, finger, make, place_of, pressed, pull_clear, tap, touch,
+}
 import ./plane { Vec, distance, step_time, vec }
 import ./play { Play }
 import ./stalks
 import ./stroke { Style }
 import ./world { World }
 
-const finger = 1
-
-fn make(edit sitting: Play, move: Move, seconds: F64) {
-  sitting.perform(move)
-  sitting.advance(seconds)
-}
-
 // Two waits of the same length can differ by a step, so tries are compared by the world's clock.
 fn make_until(edit sitting: Play, move: Move, time: F64) {
   sitting.perform(move)
   while sitting.scene.time < time { sitting.advance(step_time) }
-}
-
-// Burr 3 has been pressed in, and burrs 6 and 12 are on the sleeve too.
-fn pressed() -> Play {
-  var sitting = Play(1)
-  sitting.advance(1.5)
-  make(edit sitting, :press, 2.0)
-  sitting
-}
-
-fn tap(edit sitting: Play, place: Vec) {
-  sitting.pointer_down(finger, place, 40.0)
-  sitting.pointer_up(finger)
 }
 
 // This burr's catches, the burrs on the sleeve and the loops left standing.
@@ -51,7 +33,7 @@ fn card(sitting: Play, style: Style) -> Text {
 }
 
 test "a pull is put back, though its burr has grown again, and a peel is tried in its place" {
-  var sitting = pressed()
+  var sitting = pressed(1)
   before = copy sitting.scene
   make(edit sitting, :pull, 6.0)
   expect notes(sitting) == (0, 2, 22) and not sitting.scene.is_off_stalk(3)
@@ -74,9 +56,9 @@ test "a pull is put back, though its burr has grown again, and a peel is tried i
 }
 
 test "a tap and a look aren't moves, so the press goes back, with the lens on its burr" {
-  var sitting = pressed()
-  tap(edit sitting, copy sitting.scene.burrs[6].position)
-  sitting.pointer_down(finger, vec(200.0, 400.0), 40.0)
+  var sitting = pressed(1)
+  tap(edit sitting, place_of(sitting, 6))
+  touch(edit sitting, vec(200.0, 400.0))
   sitting.advance(1.0)
   sitting.put_back()
   expect sitting.chosen == 3 and notes(sitting) == (7, 3, 1)
@@ -89,7 +71,7 @@ test "a tap and a look aren't moves, so the press goes back, with the lens on it
 }
 
 test "a move that's put back halfway ends with the hand empty, and fills no card" {
-  var sitting = pressed()
+  var sitting = pressed(1)
   make(edit sitting, :pull, 0.5)
   sitting.put_back()
   expect sitting.scene.hand is none and notes(sitting) == (19, 3, 3)
@@ -99,7 +81,7 @@ test "a move that's put back halfway ends with the hand empty, and fills no card
 }
 
 test "only the last move goes back, and only once" {
-  var sitting = pressed()
+  var sitting = pressed(1)
   for _ in 0..2 { make(edit sitting, :pull, 6.0) }
   expect notes(sitting) == (0, 1, 27)
   sitting.put_back()
@@ -110,7 +92,7 @@ test "only the last move goes back, and only once" {
 }
 
 test "a move can be put back on a clean sleeve, where the buttons start no other" {
-  var sitting = pressed()
+  var sitting = pressed(1)
   for _ in 0..4 { make(edit sitting, :pull, 6.0) }
   expect sitting.tally().stuck == 0 and sitting.can_put_back()
   sitting.put_back()
@@ -118,7 +100,7 @@ test "a move can be put back on a clean sleeve, where the buttons start no other
 }
 
 test "a held key's repeats aren't moves, and a move that another took over from stands" {
-  var sitting = pressed()
+  var sitting = pressed(1)
   make(edit sitting, :pull, 1.2)
   var before = copy sitting.scene
   before.let_go()
@@ -137,9 +119,9 @@ fn slide_up(edit sitting: Play, from: Vec, frames: Int) {
 }
 
 test "a drag goes back to when the pointer went down, and that pointer then moves nothing" {
-  var sitting = pressed()
-  (before, start) = (copy sitting.scene, copy sitting.scene.burrs[3].position)
-  sitting.pointer_down(finger, start, 40.0)
+  var sitting = pressed(1)
+  (before, start) = (copy sitting.scene, place_of(sitting, 3))
+  touch(edit sitting, start)
   slide_up(edit sitting, start, frames: 5)
   sitting.put_back()
   expect is_alike(sitting.scene, before) and sitting.scene.hand is none
@@ -151,24 +133,22 @@ test "a drag goes back to when the pointer went down, and that pointer then move
 }
 
 test "a drag that has ended goes back too, and its burr is chosen" {
-  var sitting = pressed()
-  (before, start) = (copy sitting.scene, copy sitting.scene.burrs[6].position)
-  sitting.pointer_down(finger, start, 40.0)
-  sitting.pointer_move(finger, start + vec(0.0, 200.0))
+  var sitting = pressed(1)
+  (before, start) = (copy sitting.scene, place_of(sitting, 6))
+  drag(edit sitting, start, vec(0.0, 200.0))
   sitting.advance(2.0)
   sitting.pointer_up(finger)
   sitting.advance(3.0)
-  tap(edit sitting, copy sitting.scene.burrs[12].position)
+  tap(edit sitting, place_of(sitting, 12))
   expect not sitting.scene.is_off_stalk(6) and sitting.chosen == 12
   sitting.put_back()
   expect is_alike(sitting.scene, before) and sitting.chosen == 6
 }
 
 test "a pointer that's down on a burr, but has only wobbled, hasn't made a move" {
-  var sitting = pressed()
-  start = copy sitting.scene.burrs[6].position
-  sitting.pointer_down(finger, start, 40.0)
-  sitting.pointer_move(finger, start + vec(15.0, 0.0))
+  var sitting = pressed(1)
+  start = place_of(sitting, 6)
+  drag(edit sitting, start, vec(15.0, 0.0))
   sitting.advance(0.3)
   sitting.put_back()
   sitting.pointer_move(finger, start + vec(100.0, 0.0))
@@ -176,12 +156,12 @@ test "a pointer that's down on a burr, but has only wobbled, hasn't made a move"
 }
 
 test "catching a burr in the air isn't a move, so the pull that freed it goes back" {
-  var sitting = pressed()
+  var sitting = pressed(1)
   before = copy sitting.scene
   pull_clear(edit sitting)
   sitting.advance(0.3)
-  start = copy sitting.scene.burrs[3].position
-  sitting.pointer_down(finger, start, 40.0)
+  start = place_of(sitting, 3)
+  touch(edit sitting, start)
   slide_up(edit sitting, start, frames: 5)
   expect sitting.scene.hand?.burr == 3
   sitting.put_back()
@@ -192,14 +172,14 @@ type Taking = throw | tap | hold | carry | enter
 
 test "there's nothing to put back at first, or once a burr has been thrown or taken from its stalk" {
   expect not Play(1).can_put_back()
-  var sitting = pressed()
+  var sitting = pressed(1)
   expect sitting.can_put_back()
   match each(Taking.all) {
     :throw => sitting.throw_next()
     :tap => tap(edit sitting, stalks.places[0])
-    :hold => sitting.pointer_down(finger, stalks.places[0], 40.0)
+    :hold => touch(edit sitting, stalks.places[0])
     :carry => {
-      sitting.pointer_down(finger, stalks.places[4], 40.0)
+      touch(edit sitting, stalks.places[4])
       slide_up(edit sitting, stalks.places[4], frames: 25)
       expect sitting.scene.footing(4) is not none
     }
@@ -230,14 +210,8 @@ test "among clumps, a move that's made again goes the same way, even if it took 
   expect sitting.notes.latest == unbroken.notes.latest
 }
 
-// Stops in the step that frees the burr's last hook.
-fn pull_clear(edit sitting: Play) {
-  sitting.perform(:pull)
-  while sitting.scene.footing(sitting.chosen) is not none { sitting.advance(step_time) }
-}
-
 test "a removal that's put back within its 0.15 seconds isn't noted" {
-  var sitting = pressed()
+  var sitting = pressed(1)
   pull_clear(edit sitting)
   sitting.advance(0.14)
   sitting.put_back()
@@ -246,7 +220,7 @@ test "a removal that's put back within its 0.15 seconds isn't noted" {
 }
 
 test "an earlier removal that was still waiting for its note gets it, 0.15 seconds from its start" {
-  var sitting = pressed()
+  var sitting = pressed(1)
   pull_clear(edit sitting)
   make(edit sitting, :roll, 0.1)
   sitting.put_back()
@@ -257,7 +231,7 @@ test "an earlier removal that was still waiting for its note gets it, 0.15 secon
 }
 
 test "an earlier removal that has had its note isn't noted again, over a later one" {
-  var sitting = pressed()
+  var sitting = pressed(1)
   pull_clear(edit sitting)
   sitting.empty_hand()
   make(edit sitting, :pull, 4.0)
@@ -298,7 +272,7 @@ fn Model.act(edit self, edit sitting: Play, edit rng: Rng) {
     }
     3 | 4 => {
       id = rng.below(14)
-      sitting.pointer_down(finger, before.burrs[id].position, 40.0)
+      touch(edit sitting, before.burrs[id].position)
       @button = none
       @touched = if before.stuck_burrs().has(id) { (before, id) } else { none }
     }

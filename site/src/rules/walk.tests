@@ -1,22 +1,9 @@
 import random
 import ./gesture { Move }
-import ./helpers { at_the_start, walk_of }
-import ./plane { Vec, vec }
+import ./helpers { at_the_start, drag, finger, make, place_of, tap, touch, walk_of }
+import ./plane { vec }
 import ./play { Play }
 import ./stalks
-
-const finger = 1
-
-// Leaves the pointer down.
-fn drag(edit sitting: Play, from: Vec, by: Vec) {
-  sitting.pointer_down(finger, from, 40.0)
-  sitting.pointer_move(finger, from + by)
-}
-
-fn tap(edit sitting: Play, place: Vec) {
-  sitting.pointer_down(finger, place, 40.0)
-  sitting.pointer_up(finger)
-}
 
 // The burrs left, the wool and the picks.
 fn figures(sitting: Play) -> (Int, Int, Int) {
@@ -30,7 +17,7 @@ test "neither the frame rate nor anything that the player does changes how the b
   frame = 1.0 / each(10.0, 60.0)
   var sitting = play.walk_home(:thicket), frames = 0
   while sitting.scene.time < 3.49 {
-    place = copy sitting.scene.burrs[frames % 14].position
+    place = place_of(sitting, frames % 14)
     sitting.perform(Move.all[frames % 3])
     sitting.throw_next()
     sitting.tap_under_lens()
@@ -72,25 +59,21 @@ test "left alone, the Gap is lost after just 20 seconds, and nothing changes tha
   expect figures(sitting) == (4, 0, 0) and ended.score().stars() == 0
 
   sitting.perform(:roll)
-  drag(edit sitting, copy sitting.scene.burrs[7].position, vec(0.0, -100.0))
+  drag(edit sitting, place_of(sitting, 7), vec(0.0, -100.0))
   sitting.advance(3.0)
   expect walk_of(sitting) == ended and sitting.tally().stuck == 4
 }
 
 test "a move or a drag is one pick, and a tap, a repeat or a look is none" {
   var sitting = at_the_start(:gap)
-  place = copy sitting.scene.burrs[5].position
+  place = place_of(sitting, 5)
   tap(edit sitting, place)
   sitting.tap_under_lens()
   drag(edit sitting, vec(800.0, 400.0), vec(100.0, 0.0))
   sitting.pointer_up(finger)
   expect picks(sitting) == 0
 
-  for _ in 0..9 {
-    sitting.perform(:press)
-    sitting.advance(0.1)
-  }
-
+  for _ in 0..9 { make(edit sitting, :press, 0.1) }
   expect picks(sitting) == 1
   drag(edit sitting, place, vec(100.0, 0.0))
   for offset in [0.0, 100.0, 0.0] {
@@ -111,7 +94,7 @@ test "a move or a drag is one pick, and a tap, a repeat or a look is none" {
 test "taps that wobble choose a burr, and can't work it loose for free" {
   var sitting = at_the_start(:gap)
   for _ in 0..20 {
-    drag(edit sitting, copy sitting.scene.burrs[8].position, vec(15.0, 3.0))
+    drag(edit sitting, place_of(sitting, 8), vec(15.0, 3.0))
     sitting.advance(0.3)
     sitting.pointer_up(finger)
   }
@@ -121,8 +104,8 @@ test "taps that wobble choose a burr, and can't work it loose for free" {
 
 test "a second finger neither adds a pick nor ends the first one's drag" {
   var sitting = at_the_start(:gap)
-  drag(edit sitting, copy sitting.scene.burrs[7].position, vec(30.0, 0.0))
-  sitting.pointer_down(finger + 1, sitting.scene.burrs[8].position, 40.0)
+  drag(edit sitting, place_of(sitting, 7), vec(30.0, 0.0))
+  touch(edit sitting, place_of(sitting, 8), pointer: finger + 1)
   sitting.pointer_move(finger + 1, vec(100.0, 100.0))
   sitting.pointer_up(finger + 1)
   expect picks(sitting) == 1 and sitting.scene.hand?.burr == 7
@@ -135,9 +118,8 @@ const last_burr = 7
 fn with_one_left() -> Play {
   var sitting = at_the_start(:gap)
   for id in [5, 8, 10] {
-    tap(edit sitting, copy sitting.scene.burrs[id].position)
-    sitting.perform(:roll)
-    sitting.advance(3.0)
+    tap(edit sitting, place_of(sitting, id))
+    make(edit sitting, :roll, 3.0)
   }
 
   expect sitting.scene.stuck_burrs() == [last_burr]
@@ -146,7 +128,7 @@ fn with_one_left() -> Play {
 
 // Stops in the step that frees the burr's last hook, with the burr still in the hand.
 fn lift_last_burr(edit sitting: Play) {
-  drag(edit sitting, copy sitting.scene.burrs[last_burr].position, vec(0.0, -180.0))
+  drag(edit sitting, place_of(sitting, last_burr), vec(0.0, -180.0))
   while sitting.scene.catches.holds(last_burr) { sitting.advance(plane.step_time) }
 }
 
@@ -203,8 +185,7 @@ test "the last hook has to let go 0.15 seconds before time is up, which is when 
 test "Put back returns a burr to a walk at once, and refunds no wool, pick or second" {
   var sitting = at_the_start(:gap)
   before = copy sitting.scene
-  sitting.perform(:pull)
-  sitting.advance(5.5)
+  make(edit sitting, :pull, 5.5)
   (left, wool, _) = figures(sitting)
   expect left == 3 and wool > 0 and sitting.scene.stalks.count(stalk => stalk is :bare) == 3
 
@@ -214,8 +195,7 @@ test "Put back returns a burr to a walk at once, and refunds no wool, pick or se
 
   // The second try costs as much as the first.
   drawn = walk_of(sitting).drawn
-  sitting.perform(:pull)
-  sitting.advance(5.5)
+  make(edit sitting, :pull, 5.5)
   expect walk_of(sitting).drawn.is_near(2.0 * drawn, 1e-9) and picks(sitting) == 2
 }
 
@@ -245,8 +225,7 @@ test "a last burr that's put back just before time is up loses the walk" {
 
 test "once a walk is over, its last move stays made" {
   var sitting = with_one_left()
-  sitting.perform(:roll)
-  sitting.advance(6.0)
+  make(edit sitting, :roll, 6.0)
   ended = walk_of(sitting)
   expect ended.phase == :over and not sitting.can_put_back()
   sitting.put_back()
@@ -254,7 +233,7 @@ test "once a walk is over, its last move stays made" {
 }
 
 fn act_at_random(edit sitting: Play, edit rng: random.Rng) {
-  place = copy sitting.scene.burrs[rng.below(14)].position
+  place = place_of(sitting, rng.below(14))
   match rng.below(7) {
     0 | 1 => sitting.perform(Move.all[rng.below(3)])
     2 => drag(edit sitting, place, vec(rng.normal(), rng.normal()) * 200.0)
