@@ -1,45 +1,17 @@
-import test_tabs { BrowserTab, TestColor, css, wait }
-import ./helpers { figure, on_stage, open_page, point_at }
+import test_tabs { BrowserTab, css, wait }
+import ./helpers {
+  color_of, drag, figure, lens_shows_wool, low_burr, on_stage, open_page, point_at, press_and_wait,
+  pressed_page, shows_burr, top_burr,
+}
 import ./rules/burr
-import ./rules/plane { Vec, distance, vec }
-import ./rules/play { Play }
+import ./rules/plane { Vec, vec }
 import ./rules/stalks
+import ./twin { Pair }
 
 with test_tabs
 
-// This is roughly where the opening burr that's chosen comes to rest.
-const top_burr = vec(648.0, 282.0)
-
 // What an empty card says.
 const untried: List<Text> = ["Take a burr off this way to see what it costs."]
-
-// Waits for the given time after each key.
-fn press_keys(tab: BrowserTab, keys: [(Str, Duration)]) {
-  for (key, pause) in keys {
-    tab.press(key)
-    wait(pause)
-  }
-}
-
-// Leaves the pointer's button down.
-fn drag(tab: BrowserTab, from: Vec, by: Vec) {
-  point_at(tab, from)
-  tab.pointer_down()
-  point_at(tab, from + by)
-  wait(1500ms)
-}
-
-fn color_of(tab: BrowserTab, point: Vec) -> TestColor {
-  pixel = on_stage(tab, point)
-  tab.color_at(css("#stage"), pixel.x, pixel.y)
-}
-
-fn shows_burr(tab: BrowserTab, point: Vec) -> Bool {
-  [vec(-9.0, 0.0), vec(9.0, 0.0), vec(0.0, -9.0)].all(offset => {
-    color = color_of(tab, point + offset)
-    color.r > color.g > color.b and color.r > 50
-  })
-}
 
 test "the page opens on a blue sleeve with three burrs on it" {
   tab = open_page()
@@ -73,7 +45,7 @@ test "pressing adds catches, and pulling the burr off leaves those loops standin
 test "Press on a burr that only hangs from another presses in the one that holds the wool" {
   set_time_limit(120s)
   tab = open_page()
-  press_keys(tab, [("t", 1s), ("t", 1s), ("p", 3s)])
+  for (key, pause) in [("t", 1s), ("t", 1s), ("p", 3s)] { press_and_wait(tab, key, pause) }
   expect figure(tab, "stuck") == 5 and figure(tab, "catches") >= 10
   expect tab.texts(css(".removals dd")) == untried + untried
   expect tab.texts(css(".hint strong")) == ["Pull it straight off."]
@@ -85,15 +57,11 @@ test "the buttons and the keys clear the sleeve, and then there's nothing to pul
   tab.click("Pull straight")
   wait(3s)
   expect figure(tab, "stuck") == 2 and not shows_burr(tab, top_burr)
-  for key in ["r", "s"] {
-    tab.press(key)
-    wait(3s)
-  }
+  for key in ["r", "s"] { press_and_wait(tab, key, 3s) }
 
   expect figure(tab, "stuck") == 0
   expect ["Press", "Pull straight", "Roll off"].all(label => tab.is_disabled(label))
-  tab.press("t")
-  wait(1s)
+  press_and_wait(tab, "t", 1s)
   expect figure(tab, "stuck") == 1 and tab.is_enabled("Press")
 }
 
@@ -134,12 +102,13 @@ test "starting over in the middle of a pull gives a fresh sleeve" {
 }
 
 test "the notes compare a straight pull with a rolling peel" {
-  tab = open_page()
+  var pair = Pair()
+  tab = pair.tab
   expect tab.texts(css("#last-straight dd")) == untried and tab.count(css(".release")) == 0
   hooks = figure(tab, "catches")
-  drag(tab, top_burr, vec(0.0, -200.0))
+  pair.drag(top_burr, vec(0.0, -200.0))
   pull = tab.texts(css("#last-straight dd"))
-  noted = twin_after(vec(0.0, -200.0)).notes.latest[:straight]
+  noted = pair.twin.notes.latest[:straight]
   expect number_in(pull[0]).is_near(noted.newtons, 0.01)
   expect pull[1] == "freed {hooks} hooks"
   expect number_in(pull[2]).is_near(noted.millimeters, 0.6)
@@ -147,7 +116,7 @@ test "the notes compare a straight pull with a rolling peel" {
   expect tab.texts(css("#last-rolled dd")) == untried
 
   tab.pointer_up()
-  drag(tab, vec(548.0, 553.0), vec(130.0, 10.0))
+  drag(tab, low_burr, vec(130.0, 10.0))
   peel = tab.texts(css("#last-rolled dd"))
   expect tab.texts(css("#last-straight dd")) == pull
   expect number_in(pull[0]) > 2.0 * number_in(peel[0]) > 0.0
@@ -160,10 +129,9 @@ test "the cards give the figures of a pull and of a peel of the burr that was pr
     ("s", "straight", "rolled", "1.44 N, freed 19 hooks, cloth lifted 26 mm"),
     ("r", "rolled", "straight", "0.23 N, freed 19 hooks, cloth lifted 1 mm"),
   )
-  tab = open_page()
-  press_keys(tab, [("p", 2s)])
+  tab = pressed_page()
   expect figure(tab, "catches") == 19
-  press_keys(tab, [(key, 3s)])
+  press_and_wait(tab, key, 3s)
   expect tab.texts(css("#last-{card} dd")).join(", ") == figures
   expect tab.texts(css("#last-{other} dd")) == untried
 }
@@ -171,7 +139,7 @@ test "the cards give the figures of a pull and of a peel of the burr that was pr
 test "when nothing comes off, the cards stay empty and neither removal counts as tried" {
   set_time_limit(120s)
   tab = open_page()
-  press_keys(tab, [("t", 600ms), ("t", 1600ms), ("p", 3s)])
+  for (key, pause) in [("t", 600ms), ("t", 1600ms), ("p", 3s)] { press_and_wait(tab, key, pause) }
   expect figure(tab, "stuck") == 5
   expect tab.texts(css(".removals dd")) == untried + untried
 
@@ -197,10 +165,7 @@ test "doing what each hint says leads to the next" {
 
   expect tab.texts(css(".hint strong")) == ["Make a clump."]
   expect tab.name_of(css(".pips")) == "4 of 5 things tried"
-  for _ in 0..10 {
-    tab.press("t")
-    wait(500ms)
-  }
+  for _ in 0..10 { press_and_wait(tab, "t", 500ms) }
 
   expect tab.texts(css(".hint strong")) == ["That's the knack."]
   expect tab.has_text(css(".hint"), "Now try Walk home.")
@@ -214,40 +179,21 @@ test "the sound can be turned off" {
   expect tab.attribute("Sound", "aria-pressed") == "false"
 }
 
-fn color_in_lens(tab: BrowserTab, twin: Play, point: Vec) -> TestColor {
-  box = tab.bounding_box(css("#lens"))
-  camera = twin.lens.camera(vec(box.width, box.height))
-  if not camera.sees(point, -1.0) { return TestColor {} }
-  pixel = camera.to_pixel(point)
-  tab.color_at(css("#lens"), pixel.x, pixel.y)
-}
-
-// A twin makes the same tug at the top burr outside the page, and so knows what it should show.
-fn twin_after(tug: Vec) -> Play {
-  var twin = Play(1)
-  twin.advance(1.5)
-  twin.pointer_down(1, top_burr, 40.0)
-  twin.pointer_move(1, top_burr + tug)
-  twin.advance(1.5)
-  twin
-}
-
 test "the count of catches is the number of hooks that are drawn with a bead and a fiber" {
   set_time_limit(120s)
-  tab = open_page()
+  var pair = Pair()
   tug = vec(0.0, -each(30.0, 50.0, 120.0))
-  drag(tab, top_burr, tug)
-  twin = twin_after(tug)
+  pair.drag(top_burr, tug)
+  twin = pair.twin
 
   tips = List.filled_by(burr.spine_count, index => twin.scene.burrs[twin.chosen].tip(index))
-  beads = tips.map(tip => color_in_lens(tab, twin, tip)).count(it => it.r > 240 and it.g < 110)
-  expect beads == figure(tab, "catches") and beads == twin.held_strands().size
+  shown = tips.filter(tip => pair.lens_camera().sees(tip, -1.0))
+  beads = shown.map(tip => pair.in_lens(tip)).count(it => it.r > 240 and it.g < 110)
+  expect beads == figure(pair.tab, "catches") and beads == twin.held_strands().size
   expect (beads == 0) == (tug.y == -120.0)
   for strand in twin.held_strands().filter(it => it.load > 0.0) {
     middle = strand.tip.mix(strand.root, 0.3)
-    expect any step in -5..=5 {
-      color_in_lens(tab, twin, middle + vec(F64(step) / 4.0, 0.0)).b > 220
-    }
+    expect any step in -5..=5 { pair.in_lens(middle + vec(F64(step) / 4.0, 0.0)).b > 220 }
   }
 }
 
@@ -350,20 +296,16 @@ test "on any screen, a finger that slides 10 pixels has tapped, and one that sli
 
 test "the keyboard can move the lens off the sleeve, and back" {
   tab = open_page()
-  middle = tab.bounding_box(css("#lens")).width / 2.0
   for key in ["up", "down"] {
     for _ in 0..6 { tab.press_in(css(".magnifier"), key) }
     wait(700ms)
-    color = tab.color_at(css("#lens"), middle, 1.7 * middle)
-    expect (color.b > color.g) == (key == "down")
+    expect lens_shows_wool(tab) == (key == "down")
   }
 }
 
 test "the keyboard can choose any burr on the sleeve, and then takes off that one" {
   set_time_limit(120s)
-  tab = open_page()
-  var twin = Play(1)
-  twin.advance(1.5)
+  Pair { tab, twin, .. } = Pair()
   id = each(twin.scene.stuck_burrs())
 
   // The lens goes the long way round, by a bare part of the sleeve.
@@ -372,8 +314,7 @@ test "the keyboard can choose any burr on the sleeve, and then takes off that on
   steer_lens(tab, place - detour)
   tab.press("enter")
   expect figure(tab, "catches") == twin.scene.catches.loops_held_by(id)
-  tab.press("s")
-  wait(2500ms)
+  press_and_wait(tab, "s", 2500ms)
   for other in twin.scene.stuck_burrs() {
     expect shows_burr(tab, twin.scene.burrs[other].position) == (other != id)
   }

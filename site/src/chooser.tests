@@ -1,5 +1,5 @@
 import test_tabs { BrowserTab, css, open_blank_tab, wait }
-import ./helpers { begin_walk, play_alone }
+import ./helpers { begin_walk, play_alone, press_and_wait }
 
 with test_tabs
 
@@ -28,8 +28,7 @@ test "a better win says so, and outlasts Start over and a reload, while other wa
   set_time_limit(300s)
   tab = open_with(`{"wins":[["gap",{"wool":25,"picks":7}],["stile",{"wool":60,"picks":9}]]}`)
   begin_walk(tab, :gap)
-  tab.press("r")
-  wait(1s)
+  press_and_wait(tab, "r", 1s)
   tab.click("Start over")
   play_alone(tab, :gap, "s")
   expect tab.texts(css(".outcome li"))[1] == "71 mm of wool: needed 30 mm or less"

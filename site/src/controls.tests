@@ -1,16 +1,12 @@
 import test_tabs { BrowserTab, css, wait }
 import ./helpers {
-  begin_walk, cards, figure, notes, on_stage, open_page, point_at, press_and_wait, pressed_page,
-  tap_at,
+  begin_walk, cards, figure, low_burr, notes, on_stage, open_page, point_at, press_and_wait,
+  pressed_page, tap_at, top_burr,
 }
-import ./rules/plane { Vec, vec }
+import ./rules/plane { vec }
 import ./rules/stalks
 
 with test_tabs
-
-// These are roughly where the burr that's pressed in rests, and one of the others.
-const top_burr = vec(648.0, 282.0)
-const low_burr = vec(548.0, 553.0)
 
 fn chart_and_hint(tab: BrowserTab) -> (Text?, List<Text>, Text) {
   (tab.attribute(css(".load"), "points"), tab.texts(css(".hint p")), tab.name_of(css(".pips")))

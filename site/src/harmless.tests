@@ -1,8 +1,8 @@
 // A tap or a look does no harm, tried on the page.
 import test_tabs { BrowserTab, css, wait }
 import ./helpers {
-  begin_walk, cards, notes, on_stage, open_page, point_at, press_and_wait, pressed_page, tap_at,
-  walk_figures,
+  begin_walk, cards, leaves, lens_shows_wool, notes, on_stage, open_page, point_at, press_and_wait,
+  pressed_page, tap_at, under_the_cuff, walk_figures,
 }
 import ./rules/plane { vec }
 
@@ -11,7 +11,7 @@ with test_tabs
 // On a phone that's on its side, slides a finger to the right on the burr under the cuff.
 fn slip(tab: BrowserTab, pixels: F64) {
   tab.resize(800, 390)
-  start = on_stage(tab, vec(947.0, 510.0))
+  start = on_stage(tab, under_the_cuff)
   tab.finger_down(css("#stage"), start.x, start.y)
   tab.finger_move(css("#stage"), start.x + pixels, start.y)
   wait(300ms)
@@ -50,14 +50,6 @@ test "a mouse that slips 11 pixels doesn't press its burr in" {
   wait(1s)
   tab.pointer_up()
   expect notes(tab) == [7, 3, 1]
-}
-
-const leaves = vec(300.0, 100.0)
-
-fn lens_shows_wool(tab: BrowserTab) -> Bool {
-  middle = tab.bounding_box(css("#lens")).width / 2.0
-  color = tab.color_at(css("#lens"), middle, 1.7 * middle)
-  color.b > color.g
 }
 
 test "a click on the leaves moves the lens there, and the peel runs on" {

@@ -1,7 +1,15 @@
-import test_tabs { BrowserTab, css, open_blank_tab, wait }
+import test_tabs { BrowserTab, TestColor, css, open_blank_tab, wait }
 import ./rules/camera { framing }
 import ./rules/hedges { Hedge }
 import ./rules/plane { Vec, vec }
+
+// These are roughly where the opening burrs come to rest. The top one is chosen.
+pub const top_burr = vec(648.0, 282.0)
+pub const low_burr = vec(548.0, 553.0)
+pub const under_the_cuff = vec(947.0, 510.0)
+
+// There's no burr near here.
+pub const leaves = vec(300.0, 100.0)
 
 // The page, once its three opening burrs have landed.
 pub fn open_page(has_touch: Bool = false) -> BrowserTab {
@@ -69,6 +77,26 @@ pub fn tap_at(tab: BrowserTab, place: Vec) {
   tab.pointer_up()
 }
 
+// Moves the pointer in one jump, and leaves it down while the burr catches up.
+pub fn drag(tab: BrowserTab, from: Vec, by: Vec) {
+  point_at(tab, from)
+  tab.pointer_down()
+  point_at(tab, from + by)
+  wait(1500ms)
+}
+
+// Moves the pointer a little in each frame, and leaves it down.
+pub fn drag_slowly(tab: BrowserTab, from: Vec, by: Vec, frames: Int) {
+  (start, end) = (on_stage(tab, from), on_stage(tab, from + by))
+  point_at(tab, from)
+  tab.pointer_down()
+  for frame in 1..=frames {
+    pixel = start.mix(end, F64(frame) / F64(frames))
+    tab.point_at(css("#stage"), pixel.x, pixel.y)
+    wait(100ms)
+  }
+}
+
 pub fn notes(tab: BrowserTab) -> List<Int> {
   ["catches", "stuck", "standing"].map(id => figure(tab, id))
 }
@@ -76,4 +104,22 @@ pub fn notes(tab: BrowserTab) -> List<Int> {
 // The force and the hooks on each card that's filled.
 pub fn cards(tab: BrowserTab) -> List<Text> {
   tab.texts(css(".removals dd")).filter(line => line.ends_with(" N") or line.ends_with(" hooks"))
+}
+
+pub fn color_of(tab: BrowserTab, point: Vec) -> TestColor {
+  pixel = on_stage(tab, point)
+  tab.color_at(css("#stage"), pixel.x, pixel.y)
+}
+
+pub fn shows_burr(tab: BrowserTab, point: Vec) -> Bool {
+  [vec(-9.0, 0.0), vec(9.0, 0.0), vec(0.0, -9.0)].all(offset => {
+    color = color_of(tab, point + offset)
+    color.r > color.g > color.b and color.r > 50
+  })
+}
+
+pub fn lens_shows_wool(tab: BrowserTab) -> Bool {
+  middle = tab.bounding_box(css("#lens")).width / 2.0
+  color = tab.color_at(css("#lens"), middle, 1.7 * middle)
+  color.b > color.g
 }

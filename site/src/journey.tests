@@ -196,8 +196,7 @@ test "Put back is disabled until a walk's first move, and then returns a burr bu
   }
 
   expect tab.is_disabled("Put back")
-  tab.press("s")
-  wait(3500ms)
+  press_and_wait(tab, "s", 3500ms)
   [seconds, left, wool, picks] = walk_figures(tab) else panic("a walk has four figures")
   expect (seconds, left, picks) == ("17", "3", "1 of 5") and wool != "0 of 30 mm"
   tab.press("b")
@@ -209,8 +208,7 @@ fn thicket_catches(tab: BrowserTab, twin: Play) -> List<Int> {
   tab.press("w")
   tab.click(css("#hedge-thicket"))
   wait(2s)
-  tab.press("s")
-  wait(1700ms)
+  press_and_wait(tab, "s", 1700ms)
   expect walk_figures(tab) == ["60", "12", "0 of 80 mm", "0 of 7"]
   List.filled_by(12, id => {
     point_at(tab, twin.scene.burrs[id].position)
@@ -230,10 +228,7 @@ test "the Thicket is the same on a fresh page, and after free play at another fr
   expect thicket_catches(tab, twin) == catches
 
   tab.click("Start over")
-  for key in ["t", "t", "p", "s"] {
-    tab.press(key)
-    wait(600ms)
-  }
+  for key in ["t", "t", "p", "s"] { press_and_wait(tab, key, 600ms) }
 
   tab.set_frame_rate(60)
   expect thicket_catches(tab, twin) == catches

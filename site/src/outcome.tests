@@ -1,4 +1,4 @@
-import test_tabs { BrowserTab, css, wait }
+import test_tabs { css, wait }
 import ./helpers {
   begin_walk, figure, on_stage, open_page, play_alone, press_and_wait, result_on, walk_figures,
 }

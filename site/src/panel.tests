@@ -1,31 +1,16 @@
 import test_tabs { BrowserTab, css, wait }
 import ./helpers {
-  begin_walk, cards, figure, notes, on_stage, open_page, point_at, press_and_wait, pressed_page,
-  tap_at, walk_figures,
+  begin_walk, cards, drag_slowly, figure, notes, open_page, press_and_wait, pressed_page, tap_at,
+  top_burr, under_the_cuff, walk_figures,
 }
 import ./rules/plane { Vec, vec }
 
 with test_tabs
 
-const top_burr = vec(648.0, 282.0)
-const under_the_cuff = vec(947.0, 510.0)
-
-// Leaves the pointer down.
-fn drag(tab: BrowserTab, from: Vec, by: Vec, frames: Int) {
-  (start, end) = (on_stage(tab, from), on_stage(tab, from + by))
-  point_at(tab, from)
-  tab.pointer_down()
-  for frame in 1..=frames {
-    pixel = start.mix(end, F64(frame) / F64(frames))
-    tab.point_at(css("#stage"), pixel.x, pixel.y)
-    wait(100ms)
-  }
-}
-
 // The pressed page, a second after its top burr was peeled this far and let go.
 fn half_peeled(by: Vec) -> BrowserTab {
   tab = pressed_page()
-  drag(tab, top_burr, by, frames: 10)
+  drag_slowly(tab, top_burr, by, frames: 10)
   wait(500ms)
   tab.pointer_up()
   wait(1s)
@@ -43,7 +28,7 @@ test "a peel in two strokes gets the figures of both, even if the second frees o
   (first, catches) = each((vec(45.0, -6.0), 2), (vec(55.0, -8.0), 1))
   tab = half_peeled(first)
   expect figure(tab, "catches") == catches and cards(tab).is_empty()
-  drag(tab, top_burr + first, vec(280.0, -40.0), frames: 50)
+  drag_slowly(tab, top_burr + first, vec(280.0, -40.0), frames: 50)
   expect_the_whole_peel(tab)
   expect tab.count(css(".pips :nth-child(4).done")) == 1
 }

@@ -1,5 +1,5 @@
-import test_tabs { css, wait }
-import ./helpers { figure, open_page }
+import test_tabs { css }
+import ./helpers { figure, open_page, press_and_wait, pressed_page }
 
 type MuteSpeaker {}
 
@@ -14,22 +14,16 @@ test "each hook that lets go starts one tick, unless Sound is off" {
   (clicks, ticks) = each((0, 7), (1, 0), (2, 7))
   tab = open_page()
   for _ in 0..clicks { tab.click("Sound") }
-  tab.press("s")
-  wait(2s)
+  press_and_wait(tab, "s", 2s)
   expect tab.texts(css("#last-straight dd")).has("freed 7 hooks")
   expect Speaker.tick.calls.size == ticks
 }
 
 test "putting a move back starts no tick" {
   set_time_limit(120s)
-  tab = open_page()
-  for (key, pause) in [("p", 2s), ("s", 3s)] {
-    tab.press(key)
-    wait(pause)
-  }
-
+  tab = pressed_page()
+  press_and_wait(tab, "s", 3s)
   ticks = Speaker.tick.calls.size
-  tab.press("b")
-  wait(1s)
+  press_and_wait(tab, "b", 1s)
   expect figure(tab, "catches") == 19 and ticks >= 19 and Speaker.tick.calls.size == ticks
 }

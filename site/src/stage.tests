@@ -1,81 +1,15 @@
-// These read the canvases' pixels. A twin outside the page is given the same input and the same
-// frames, and so knows where each hook and loop should be.
+// What the two canvases draw, read from their pixels.
 import math { pi }
-import test_tabs { BrowserTab, TestColor, css, wait }
-import ./helpers { figure, open_page, point_at }
+import test_tabs { TestColor }
+import ./helpers { figure }
 import ./rules/burr
-import ./rules/camera { Camera, framing }
 import ./rules/catches { Catch }
 import ./rules/plane { Vec, distance, heading, quarter_turn, vec }
-import ./rules/play { Play }
 import ./rules/stalks
 import ./rules/strands { Strand }
+import ./twin { Pair }
 
 with test_tabs
-
-type Pair { tab: BrowserTab, twin: Play, stage: Camera, lens_size: Vec }
-
-fn Pair.new() -> Pair {
-  var twin = Play(1)
-  twin.advance(1.5)
-  tab = open_page()
-  (stage, lens) = (tab.bounding_box(css("#stage")), tab.bounding_box(css("#lens")))
-  Pair {
-    tab,
-    twin,
-    stage: framing(vec(stage.width, stage.height)),
-    lens_size: vec(lens.width, lens.height),
-  }
-}
-
-// A frame is a tenth of a second.
-fn Pair.run(edit self, frames: Int) {
-  for _ in 0..frames {
-    wait(100ms)
-    @twin.advance(0.1)
-  }
-}
-
-fn Pair.throw(edit self) {
-  @tab.press("t")
-  @twin.throw_next()
-  @run(6)
-}
-
-fn Pair.begin_pull(edit self) {
-  @tab.press("s")
-  @twin.perform(:pull)
-}
-
-// This chooses the burr that's there, or else sends the lens there.
-fn Pair.touch(edit self, place: Vec) {
-  point_at(@tab, place)
-  @tab.pointer_down()
-  @tab.pointer_up()
-  @twin.pointer_down(1, place, 40.0)
-  @twin.pointer_up(1)
-
-  // A test's pointer gives the page a frame in which no time passes, and the lens jumps in it.
-  @twin.advance(0.0)
-  @run(2)
-}
-
-fn Pair.in_lens(self, point: Vec) -> TestColor {
-  pixel = @twin.lens.camera(@lens_size).to_pixel(point)
-  @tab.color_at(css("#lens"), pixel.x, pixel.y)
-}
-
-fn Pair.on_stage(self, point: Vec) -> TestColor {
-  pixel = @stage.to_pixel(point)
-  @tab.color_at(css("#stage"), pixel.x, pixel.y)
-}
-
-fn Pair.stage_shows(self, point: Vec) -> Bool { @stage.sees(point, -1.0) }
-
-// The canvas is square, but only a circle of it shows.
-fn Pair.lens_shows(self, point: Vec, margin: F64 = 1.0) -> Bool {
-  distance(point, @twin.lens.center) < @twin.lens.radius - margin
-}
 
 fn is_hooked_to(caught: Catch, id: Int) -> Bool {
   caught.anchor is :spine(spine) and spine.burr == id
