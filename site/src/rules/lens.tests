@@ -1,6 +1,9 @@
-import random
-import ./helpers { finger, place_of, settled, touch }
+import random { Rng }
+import ./gesture { Move }
+import ./helpers { after_throws, at_the_start, finger, grab_radius, place_of, settled, touch }
+import ./plane { Vec, distance, vec }
 import ./play { Play }
+import ./stalks
 
 test "the lens keeps every catch in sight through a pull, and then stays on the fuzz" {
   var sitting = settled(each(0..4))
@@ -122,4 +125,62 @@ test "whichever burr a clump is taken off by, the lens ends on fuzz that has jus
   }
 
   expect by_inner_burr >= 3 and by_outer_burr >= 3
+}
+
+// Does any one of the things that only concern the lens. In a walk, that includes touching a burr
+// on its stalk.
+fn look_about(edit sitting: Play, edit rng: Rng) {
+  var place = vec(1400.0 * rng.float(), 800.0 * rng.float())
+  if sitting.walk is not none and rng.chance(0.3) { place = stalks.places[13] }
+  pointer = rng.below(2)
+  match rng.below(7) {
+    0 => if is_clear_of_burrs(sitting, place, grab_radius) {
+      touch(edit sitting, place, pointer: pointer)
+    }
+    1 => sitting.pointer_move(pointer, place)
+    2 => sitting.pointer_up(pointer)
+    3 => sitting.pointer_cancel(pointer)
+    4 => sitting.lose_focus()
+    5 => sitting.move_lens(place - sitting.lens.place())
+    else => if is_clear_of_burrs(sitting, sitting.lens.place(), 150.0) { sitting.tap_under_lens() }
+  }
+}
+
+fn is_clear_of_burrs(sitting: Play, place: Vec, radius: F64) -> Bool {
+  sitting.scene.ids().all(id => {
+    distance(place_of(sitting, id), place) > radius
+      or (sitting.walk is not none and not sitting.scene.is_off_stalk(id))
+  })
+}
+
+test "however the player looks about, the buttons' moves go just as they would have" {
+  set_time_limit(120s)
+  seed = each(0..6)
+  var plain = if seed < 2 { at_the_start(:thicket) } else { after_throws(seed, 6) }
+  var curious = copy plain, rng = random.new(seed)
+  for frame in 0..100 {
+    if frame % 25 == 0 {
+      move = Move.all[rng.below(3)]
+      plain.perform(move)
+      curious.perform(move)
+    }
+
+    for _ in 0..3 { look_about(edit curious, edit rng) }
+    plain.advance(0.1)
+    curious.advance(0.1)
+    expect curious.scene.burrs == plain.scene.burrs and curious.scene.catches == plain.scene.catches
+    expect curious.notes.latest == plain.notes.latest and curious.walk == plain.walk
+  }
+}
+
+test "a finger goes on moving the lens after the move has ended, until the tab is left" {
+  var sitting = after_throws(1, 0)
+  sitting.perform(:pull)
+  touch(edit sitting, vec(300.0, 100.0))
+  sitting.advance(3.0)
+  sitting.pointer_move(finger, vec(200.0, 100.0))
+  expect sitting.tally().stuck == 2 and sitting.lens.place() == vec(200.0, 100.0)
+  sitting.lose_focus()
+  sitting.pointer_move(finger, vec(100.0, 100.0))
+  expect sitting.lens.place() == vec(200.0, 100.0)
 }

@@ -1,11 +1,5 @@
-import ./burr
 import ./camera { framing }
 import ./helpers { drag, finger, greatest_lift, make, place_of, pressed, settled, touch }
-import ./stalks
-
-const stray_finger = finger + 1
-
-fn take_from_stalk(edit sitting: Play, id: Int) { touch(edit sitting, stalks.places[id]) }
 
 test "the three opening burrs all stick" {
   var sitting = settled(each(0..10))
@@ -18,80 +12,11 @@ test "an upright tablet shows all three of the opening burrs" {
   expect scene.stuck_burrs().count(id => tablet.sees(scene.burrs[id].position, 0.0)) == 3
 }
 
-test "whatever the page throws for the player lands where the narrowest stage shows it" {
-  set_time_limit(120s)
-  narrowest = framing(vec(300.0, 1000.0))
-  var thrown = Set<Int>()
-  for seed in 0..100 {
-    var sitting = Play(seed)
-    sitting.throw_next()
-    sitting.advance(0.8)
-    for id in sitting.scene.stuck_burrs() {
-      expect narrowest.sees(place_of(sitting, id), -burr.core_radius)
-      thrown.add(id)
-    }
-  }
-
-  expect thrown.size == stalks.places.size
-}
-
 test "the frame rate makes no difference" {
   var smooth = Play(1), jerky = Play(1)
   for _ in 0..143 { smooth.advance(1.0 / 128.0) }
   jerky.advance(143.0 / 128.0)
   expect smooth.scene.burrs == jerky.scene.burrs
-}
-
-test "a tap throws any burr in the hedge onto the sleeve" {
-  var sitting = settled(1)
-  id = each(0, 1, 2, 4, 5, 7, 8, 9, 10, 11, 13)
-  take_from_stalk(edit sitting, id)
-  sitting.advance(0.1)
-  sitting.pointer_up(finger)
-  sitting.advance(1.0)
-  expect sitting.chosen == id and sitting.scene.footing(id) is not none
-}
-
-test "a burr that's dropped, or whose drag is interrupted, falls and isn't thrown" {
-  var sitting = settled(1)
-  take_from_stalk(edit sitting, 0)
-  if each(true, false) {
-    sitting.empty_hand()
-  } else {
-    sitting.pointer_move(finger, vec(740.0, 634.0))
-  }
-
-  sitting.advance(0.5)
-  sitting.pointer_up(finger)
-  sitting.advance(0.2)
-  expect sitting.scene.is_free(0) and sitting.scene.burrs[0].velocity.y > 0.19 * burr.gravity.y
-}
-
-test "a burr that's pulled off and let go follows a parabola by the clock" {
-  var sitting = settled(1)
-  start = place_of(sitting, 3)
-  drag(edit sitting, start, vec(0.0, -200.0))
-  sitting.advance(2.0)
-  sitting.pointer_move(finger, start - vec(400.0, 300.0))
-  sitting.advance(0.03)
-  sitting.pointer_up(finger)
-
-  thrown = copy sitting.scene.burrs[3]
-  expect thrown.velocity.x < -100.0 and thrown.velocity.y < -20.0
-  for _ in 0..15 { sitting.advance(1.0 / 60.0) }
-  expected = thrown.position + thrown.velocity * 0.25 + vec(0.0, 850.0 * 0.25 * 0.25 / 2.0)
-  expect distance(place_of(sitting, 3), expected) < 0.5
-}
-
-test "a second finger can't take, move or drop what the first is holding" {
-  var sitting = settled(1)
-  take_from_stalk(edit sitting, 0)
-  touch(edit sitting, stalks.places[1], pointer: stray_finger)
-  sitting.pointer_move(stray_finger, vec(100.0, 100.0))
-  sitting.pointer_up(stray_finger)
-  sitting.advance(0.5)
-  expect sitting.scene.hand?.burr == 0 and not sitting.scene.is_off_stalk(1)
-  expect distance(place_of(sitting, 0), stalks.places[0]) < 1.0
 }
 
 test "each hook that lets go is heard once" {

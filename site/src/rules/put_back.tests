@@ -241,8 +241,9 @@ test "an earlier removal that has had its note isn't noted again, over a later o
   expect card(sitting, :straight) == shown and shown != "1.44 N, 19 hooks"
 }
 
-// The ticket's rules, kept from outside. `last` has the world as the last move began, and its burr.
-// `touched` has the same for a pointer that's down on a burr on the sleeve, and hasn't yet strayed.
+// What Put back should restore, kept from outside. `last` has the world as the last move began, and
+// its burr. `touched` has the same for a pointer that's down on a burr on the sleeve, and hasn't
+// yet strayed.
 type Model {
   last: (World, Int)? = none,
   touched: (World, Int)? = none,

@@ -1,13 +1,73 @@
-// The figures on the cards, checked against a ledger that's kept from outside the notebook.
+// The force, the lift and the hooks that a card shows.
 import random { Rng }
 import ./attempts { Removal }
 import ./catches { Catches }
 import ./gesture { Move }
-import ./helpers { after_throws, at_the_start, finger, place_of, touch }
+import ./helpers {
+  after_throws, at_the_start, finger, greatest_lift, make, place_of, pressed, tap, touch,
+}
 import ./plane { step_time, vec }
 import ./play { Play }
 import ./stroke { Style }
 
+test "a removal is noted under its own style, with its peak strain, its lift and its hooks" {
+  (move, style) = each((Move.pull, Style.straight), (Move.roll, Style.rolled))
+  var sitting = pressed(each(0..4))
+  hooks = sitting.tally().catches
+  releases_before = sitting.notes.trace.samples.sum(sample => sample.releases)
+  var peak_load = 0.0, peak_lift = 0.0
+  sitting.perform(move)
+  while sitting.tally().catches > 0 {
+    sitting.advance(step_time)
+    peak_load = max(peak_load, sitting.held_strands().sum(strand => strand.load))
+    peak_lift = max(peak_lift, greatest_lift(sitting.scene.sleeve))
+  }
+
+  sitting.advance(2.0)
+  expect sitting.notes.latest.keys() == [style]
+  removal = sitting.notes.latest[style]
+  expect removal.hooks == hooks
+  expect removal.newtons.is_near(peak_load / 25_000.0, 1e-9)
+  expect sitting.notes.trace.samples.sum(sample => sample.releases) == releases_before + hooks
+  expect sitting.notes.trace.samples.any(sample => sample.newtons == removal.newtons)
+  match style {
+    :straight => expect removal.millimeters.is_near(peak_lift / 3.0, 1.0)
+    :rolled => expect removal.millimeters < 4.0
+  }
+}
+
+test "a button that finishes another's work fills only its own card, with the figures of both" {
+  var sitting = pressed(1)
+  make(edit sitting, :roll, 0.7)
+  sitting.empty_hand()
+  sitting.advance(1.0)
+  expect 0 < sitting.tally().catches < 19
+  make(edit sitting, :pull, 3.0)
+  expect sitting.notes.latest.keys() == [Style.straight]
+  expect sitting.notes.latest[:straight].hooks == 19
+}
+
+test "a straight pull on a burr nearby adds nothing to a peel's figures" {
+  var sitting = after_throws(1, 1)
+  expect sitting.scene.catches.clump_of(6) == [6] and sitting.chosen == 2
+  loops = sitting.scene.catches.loops_held_by(6)
+  make_with(edit sitting, 6, :roll, 0.3)
+  expect 0 < sitting.scene.catches.loops_held_by(6) < loops
+  make_with(edit sitting, 2, :pull, 3.0)
+  make_with(edit sitting, 6, :roll, 3.0)
+  (peel, pull) = (sitting.notes.latest[:rolled], sitting.notes.latest[:straight])
+  expect peel.hooks == loops and peel.newtons < 0.3
+  expect peel.millimeters < 3.0 and pull.millimeters > 10.0
+}
+
+// Taps the burr, and makes the move for this long at most.
+fn make_with(edit sitting: Play, id: Int, move: Move, seconds: F64) {
+  tap(edit sitting, place_of(sitting, id))
+  make(edit sitting, move, seconds)
+  sitting.empty_hand()
+}
+
+// The rest are checked against a ledger that's kept from outside the notebook.
 type Doing = resting | tapping | pressing | working
 
 // One burr's count. It doesn't add up the burr's own hooks as they go: one that comes off must have
