@@ -123,3 +123,6 @@ pub fn lens_shows_wool(tab: BrowserTab) -> Bool {
   color = tab.color_at(css("#lens"), middle, 1.7 * middle)
   color.b > color.g
 }
+
+// What an empty card says.
+pub const untried: List<Text> = ["Take a burr off this way to see what it costs."]

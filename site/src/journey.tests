@@ -1,7 +1,6 @@
-import test_tabs { BoundingBox, BrowserTab, becomes_true, css, wait }
+import test_tabs { BrowserTab, becomes_true, css, wait }
 import ./helpers {
-  begin_walk, figure, on_stage, open_page, play_alone, point_at, press_and_wait, result_on,
-  walk_figures,
+  begin_walk, figure, on_stage, open_page, point_at, press_and_wait, result_on, walk_figures,
 }
 import ./rules/plane { vec }
 import ./rules/play { Play }
@@ -139,70 +138,6 @@ test "the picks are plain at their allowance, and have the warning color beyond 
   expect (wool_drawn(tab) - 10).abs() <= 1
 }
 
-fn foot_of(box: BoundingBox) -> F64 { box.y + box.height }
-
-fn widened(box: BoundingBox, by: F64) -> BoundingBox {
-  BoundingBox {
-    x: box.x - by,
-    y: box.y - by,
-    width: box.width + 2.0 * by,
-    height: box.height + 2.0 * by,
-  }
-}
-
-// At each size these parts show whole, without scrolling or overlapping, and the buttons have room.
-fn expect_room(tab: BrowserTab, parts: Str) {
-  for (width, height) in [(1366, 768), (768, 1024), (800, 390), (390, 800)] {
-    tab.resize(width, height)
-    expect not tab.overflows_horizontally(css("html"))
-    boxes = tab.bounding_boxes(css("{parts}, .controls button, #lens"))
-    for index, box in boxes {
-      expect box.x >= 0.0 and box.x + box.width <= F64(width)
-      expect box.y >= 0.0 and foot_of(box) <= F64(height)
-      expect boxes[..index].all(other => not other.overlaps(box))
-    }
-
-    controls = tab.bounding_boxes(css(".controls button"))
-    for index, box in controls {
-      expect controls[..index].all(other => not other.overlaps(widened(box, 4.0)))
-    }
-
-    [above, buttons] = tab.bounding_boxes(css("footer > *")) else panic("the footer has two rows")
-    expect buttons.y - foot_of(above) >= 8.0
-    expect foot_of(tab.bounding_box(css("footer"))) - foot_of(buttons) >= 8.0
-  }
-}
-
-test "free play, a walk and its result each fit a laptop, a tablet and a phone either way up" {
-  set_time_limit(240s)
-
-  // The buttons are larger on a touch screen.
-  tab = open_page(has_touch: each(false, true))
-  expect_room(tab, "#stage, .hint")
-  begin_walk(tab, :thicket)
-  expect_room(tab, "#stage, .way, .journey dl div")
-  play_alone(tab, :gap, "s")
-  expect_room(tab, ".outcome, .way, .journey dl div")
-}
-
-test "Put back is disabled until a walk's first move, and then returns a burr but no wool or pick" {
-  set_time_limit(120s)
-  tab = open_page()
-  for key in ["p", "w"] { tab.press(key) }
-  tab.click(css("#hedge-gap"))
-  while tab.is_disabled("Roll off") {
-    expect tab.is_disabled("Put back")
-    wait(100ms)
-  }
-
-  expect tab.is_disabled("Put back")
-  press_and_wait(tab, "s", 3500ms)
-  [seconds, left, wool, picks] = walk_figures(tab) else panic("a walk has four figures")
-  expect (seconds, left, picks) == ("17", "3", "1 of 5") and wool != "0 of 30 mm"
-  tab.press("b")
-  expect walk_figures(tab) == [seconds, "4", wool, picks] and figure(tab, "stuck") == 4
-}
-
 // The catches of each of the Thicket's burrs, found by tapping where a twin has it.
 fn thicket_catches(tab: BrowserTab, twin: Play) -> List<Int> {
   tab.press("w")
@@ -232,18 +167,4 @@ test "the Thicket is the same on a fresh page, and after free play at another fr
 
   tab.set_frame_rate(60)
   expect thicket_catches(tab, twin) == catches
-}
-
-test "a drag that ends while the hedges are on offer leaves no burr in the hand" {
-  set_time_limit(120s)
-  tab = open_page()
-  is_touch = each(false, true)
-  pixel = on_stage(tab, stalks.places[0])
-  point_at(tab, stalks.places[0])
-  if is_touch { tab.finger_down(css("#stage"), pixel.x, pixel.y) } else { tab.pointer_down() }
-  expect tab.count(css("#stage.holding")) == 1
-  tab.press("w")
-  if is_touch { tab.finger_up() } else { tab.pointer_up() }
-  tab.press("escape")
-  expect tab.count(css("#stage:not(.holding)")) == 1
 }

@@ -27,3 +27,10 @@ test "putting a move back starts no tick" {
   press_and_wait(tab, "b", 1s)
   expect figure(tab, "catches") == 19 and ticks >= 19 and Speaker.tick.calls.size == ticks
 }
+
+test "the sound can be turned off" {
+  tab = open_page()
+  expect tab.attribute("Sound", "aria-pressed") == "true"
+  tab.click("Sound")
+  expect tab.attribute("Sound", "aria-pressed") == "false"
+}

@@ -1,7 +1,7 @@
 // What the two canvases draw, read from their pixels.
 import math { pi }
 import test_tabs { TestColor }
-import ./helpers { figure }
+import ./helpers { figure, top_burr }
 import ./rules/burr
 import ./rules/catches { Catch }
 import ./rules/plane { Vec, distance, heading, quarter_turn, vec }
@@ -80,6 +80,24 @@ fn Pair.expect_strands(self) -> List<Strand> {
   }
 
   seen
+}
+
+test "the count of catches is the number of hooks that are drawn with a bead and a fiber" {
+  set_time_limit(120s)
+  var pair = Pair()
+  tug = vec(0.0, -each(30.0, 50.0, 120.0))
+  pair.drag(top_burr, tug)
+  twin = pair.twin
+
+  tips = List.filled_by(burr.spine_count, index => twin.scene.burrs[twin.chosen].tip(index))
+  shown = tips.filter(tip => pair.lens_camera().sees(tip, -1.0))
+  beads = shown.map(tip => pair.in_lens(tip)).count(it => it.r > 240 and it.g < 110)
+  expect beads == figure(pair.tab, "catches") and beads == twin.held_strands().size
+  expect (beads == 0) == (tug.y == -120.0)
+  for strand in twin.held_strands().filter(it => it.load > 0.0) {
+    middle = strand.tip.mix(strand.root, 0.3)
+    expect any step in -5..=5 { pair.in_lens(middle + vec(F64(step) / 4.0, 0.0)).b > 220 }
+  }
 }
 
 // One burr is thrown at the underside of the sleeve, beside burr 6, and a second hangs from it.

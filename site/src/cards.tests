@@ -1,11 +1,61 @@
+// The cards for a straight pull and a rolling peel, which panel.stet draws.
 import test_tabs { BrowserTab, css, wait }
 import ./helpers {
-  begin_walk, cards, drag_slowly, figure, notes, open_page, press_and_wait, pressed_page, tap_at,
-  top_burr, under_the_cuff, walk_figures,
+  begin_walk, cards, drag, drag_slowly, figure, low_burr, notes, open_page, press_and_wait,
+  pressed_page, tap_at, top_burr, under_the_cuff, untried, walk_figures,
 }
 import ./rules/plane { Vec, vec }
+import ./twin { Pair }
 
 with test_tabs
+
+fn number_in(text: Str) -> F64 { text.words().list().filter_map(word => word.to_float())[0] }
+
+test "the notes compare a straight pull with a rolling peel" {
+  var pair = Pair()
+  tab = pair.tab
+  expect tab.texts(css("#last-straight dd")) == untried and tab.count(css(".release")) == 0
+  hooks = figure(tab, "catches")
+  pair.drag(top_burr, vec(0.0, -200.0))
+  pull = tab.texts(css("#last-straight dd"))
+  noted = pair.twin.notes.latest[:straight]
+  expect number_in(pull[0]).is_near(noted.newtons, 0.01)
+  expect pull[1] == "freed {hooks} hooks"
+  expect number_in(pull[2]).is_near(noted.millimeters, 0.6)
+  expect 0 < tab.count(css(".release")) <= hooks
+  expect tab.texts(css("#last-rolled dd")) == untried
+
+  tab.pointer_up()
+  drag(tab, low_burr, vec(130.0, 10.0))
+  peel = tab.texts(css("#last-rolled dd"))
+  expect tab.texts(css("#last-straight dd")) == pull
+  expect number_in(pull[0]) > 2.0 * number_in(peel[0]) > 0.0
+  expect number_in(pull[2]) > 2.0 * number_in(peel[2])
+}
+
+test "the cards give the figures of a pull and of a peel of the burr that was pressed in" {
+  set_time_limit(120s)
+  (key, card, other, figures) = each(
+    ("s", "straight", "rolled", "1.44 N, freed 19 hooks, cloth lifted 26 mm"),
+    ("r", "rolled", "straight", "0.23 N, freed 19 hooks, cloth lifted 1 mm"),
+  )
+  tab = pressed_page()
+  expect figure(tab, "catches") == 19
+  press_and_wait(tab, key, 3s)
+  expect tab.texts(css("#last-{card} dd")).join(", ") == figures
+  expect tab.texts(css("#last-{other} dd")) == untried
+}
+
+test "when nothing comes off, the cards stay empty and neither removal counts as tried" {
+  set_time_limit(120s)
+  tab = open_page()
+  for (key, pause) in [("t", 600ms), ("t", 1600ms), ("p", 3s)] { press_and_wait(tab, key, pause) }
+  expect figure(tab, "stuck") == 5
+  expect tab.texts(css(".removals dd")) == untried + untried
+
+  // The third pip is the pull's, and the fourth the peel's.
+  expect [3, 4].all(place => tab.count(css(".pips :nth-child({place}):not(.done)")) == 1)
+}
 
 // The pressed page, a second after its top burr was peeled this far and let go.
 fn half_peeled(by: Vec) -> BrowserTab {
