@@ -46,6 +46,20 @@ test "the cards give the figures of a pull and of a peel of the burr that was pr
   expect tab.texts(css("#last-{other} dd")) == untried
 }
 
+test "the example in README.md runs as it's shown" {
+  set_time_limit(240s)
+  tab = open_page()
+  wait(2s)
+  expect figure(tab, "catches") == 7
+  press_and_wait(tab, "p", 4s)
+  expect figure(tab, "catches") == 19
+  for key in ["s", "b", "r"] { press_and_wait(tab, key, 4s) }
+  expect tab.texts(css(".removals dd")) == [
+    "1.45 N", "freed 19 hooks", "cloth lifted 26 mm",
+    "0.23 N", "freed 19 hooks", "cloth lifted 0 mm",
+  ]
+}
+
 test "when nothing comes off, the cards stay empty and neither removal counts as tried" {
   set_time_limit(120s)
   tab = open_page()
