@@ -26,7 +26,7 @@ pub fn Play.pointer_down(edit self, pointer: Int, point: Vec, radius: F64) {
 
   if @control is :dragging(drag) and drag.pointer != pointer { return }
   id = @burr_to_take(point, radius) else {
-    @lose_focus()
+    @pointer_cancel(pointer)
     @looking = pointer
     @lens.move_to(point)
     return
