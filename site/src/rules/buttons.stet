@@ -57,6 +57,8 @@ pub fn Play.perform(edit self, move: Move) {
 // The burr of this one's clump that's nearest to it and holds wool, which may be itself. Pressing
 // one that only hangs there would drive it into its neighbor, and could knock them both off.
 fn Play.nearest_in_wool(self, id: Int) -> Int {
+  claim @scene.catches.clump_of(id).has(result) and holds_wool(@scene.catches.all, result)
+
   holders = @scene.catches.clump_of(id).filter(member => @scene.catches.loops_held_by(member) > 0)
   center = @scene.burrs[id].position
   holders.min_by(member => distance(@scene.burrs[member].position, center))
